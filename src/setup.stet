@@ -1,0 +1,100 @@
+// Everything that the player decides before service.
+import ./crew { Cook }
+import ./floor { Layout, Tile }
+import ./routes { Routes }
+import ./station { Station, stoves }
+
+// The stoves hold ten pans between them, so an eleventh order could never be cooking.
+pub type Limit = Int where 1 <= it <= 10
+
+pub data Setup { layout: Layout, roster: Set<(Cook, Station)>, limit: Limit }
+
+pub type Problem = unreachable(Station) | pass_cut_off | unstaffed(Station)
+
+pub fn Setup.new() -> Setup {
+  Setup {
+    layout: Layout.new(),
+    roster: Set.of([(:ada, :grill), (:bo, :range), (:dot, :oven), (:cruz, :fryer), (:cruz, :pots)]),
+    limit: 5,
+  }
+}
+
+pub fn Setup.covers(self, cook: Cook, stove: Station) -> Bool { @roster.has((cook, stove)) }
+
+// The cooks who cover a stove, beginning with those who know it.
+pub fn Setup.cooks_at(self, stove: Station) -> List<Cook> {
+  Cook.all.filter(cook => @covers(cook, stove)).sorted_by(cook => not cook.knows(stove))
+}
+
+// The shelf needs no cook of its own, since everyone fetches from it.
+pub fn Setup.toggle(edit self, cook: Cook, station: Station) {
+  if @covers(cook, station) {
+    _ = @roster.swap_remove((cook, station))
+  } else if stoves.has(station) {
+    @roster.add((cook, station))
+  }
+}
+
+pub fn Setup.change_limit(edit self, change: Int) {
+  if Limit.of(@limit + change) is some(limit) { @limit = limit }
+}
+
+// Returns the first thing that would keep a dish from ever being served.
+pub fn Setup.problem(self) -> Problem? {
+  walks = Routes.new(@layout)
+  for station in Station.all {
+    if walks.find_distance(floor.door, :station(station)) is none { return :unreachable(station) }
+  }
+
+  if walks.find_distance(floor.door, :pass) is none { return :pass_cut_off }
+  :unstaffed(try stoves.first_where(stove => @cooks_at(stove).is_empty()))
+}
+
+test "the kitchen can open as the player finds it" { expect Setup.new().problem() is none }
+
+test "every stove needs a cook, and the shelf takes none" {
+  var setup = Setup.new()
+  setup.toggle(:ada, :shelf)
+  expect setup == Setup.new()
+  setup.toggle(:ada, :grill)
+  expect setup.problem() == :unstaffed(:grill)
+  setup.toggle(:bo, :grill)
+  expect setup.problem() is none
+  setup.toggle(:ada, :grill)
+  setup.toggle(:ada, :pots)
+  expect setup.cooks_at(:pots) == [:cruz, :ada]
+}
+
+test "a station can't be walled in" {
+  var setup = Setup.new()
+  for _ in 0..3 { setup.layout.move(:shelf, :up) }
+  expect setup.problem() == :unreachable(:oven)
+}
+
+test "the pass can't be walled off" {
+  var setup = Setup.new()
+
+  // These make a wall down the sixth column, with every stove facing the walk-in.
+  for _ in 0..2 { setup.layout.move(:fryer, :down) }
+  setup.layout.move(:pots, :right)
+  setup.layout.move(:range, :right)
+  setup.layout.move(:grill, :down)
+  for _ in 0..2 { setup.layout.move(:grill, :right) }
+  for _ in 0..3 { setup.layout.move(:oven, :down) }
+  for _ in 0..3 { setup.layout.move(:oven, :right) }
+  for station in stoves {
+    for _ in 0..3 {
+      if setup.layout.spot(station).x != 4 { setup.layout.turn(station) }
+    }
+  }
+
+  expect setup.problem() == :pass_cut_off
+}
+
+test "the limit stays between 1 and 10" {
+  var setup = Setup.new()
+  for _ in 0..20 { setup.change_limit(-1) }
+  expect setup.limit == 1
+  for _ in 0..20 { setup.change_limit(1) }
+  expect setup.limit == 10
+}
