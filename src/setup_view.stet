@@ -1,0 +1,109 @@
+// The screen on which the player organizes the kitchen.
+import extra/tui { Frame, Run, Style }
+import ./crew { Cook }
+import ./paint { side_column }
+import ./room_view
+import ./setup { Problem, Setup }
+import ./station { Station, stoves }
+import ./floor
+
+pub fn draw(edit frame: Frame, setup: Setup, selected: Station) {
+  draw_plan(edit frame, setup, selected)
+  draw_roster(edit frame, setup, selected)
+  draw_crew(edit frame)
+
+  if setup.problem() is some(problem) {
+    frame.put(1, 22, "You can't open yet: {describe(problem)}", paint.bad)
+  }
+
+  paint.key_bar(edit frame, [
+    ("1-6", "pick"),
+    ("←↑↓→", "move"),
+    ("r", "turn"),
+    ("a-d", "assign"),
+    ("+-", "limit"),
+    ("q", "quit"),
+  ])
+}
+
+fn describe(problem: Problem) -> Text {
+  match problem {
+    :unreachable(station) => "there's no way from the walk-in to the front of the {station.name}."
+    :pass_cut_off => "there's no way through to the pass."
+    :unstaffed(stove) => "nobody is assigned to the {stove.name}."
+  }
+}
+
+// The plan shows the heat as it would be with every stove lit.
+fn draw_plan(edit frame: Frame, setup: Setup, selected: Station) {
+  room_view.draw_room(edit frame, setup.layout, stoves)
+  for tile in floor.tiles.filter(tile => setup.layout.is_floor(tile)) {
+    heat = setup.layout.heat(tile, stoves)
+    is_spot = Station.all.any(station => setup.layout.spot(station) == tile)
+    style = Style {
+      color: :numbered(if is_spot { 231 } else { 244 }),
+      background: room_view.floor_color(tile, heat),
+    }
+
+    label = if is_spot { "[{heat}°]" } else if heat > 0 { "{heat}°" } else { "" }
+    room_view.fill(edit frame, tile, ["", label], style)
+  }
+
+  for index, station in Station.all {
+    placement = setup.layout.placement(station)
+    initials = setup.cooks_at(station).map(cook => cook.title[..1]).join("")
+    lines = [station.title, "{index + 1} {room_view.arrow(placement.facing)}", initials]
+    style = Style { ..room_view.station_style(false), reverse: station == selected }
+    room_view.fill(edit frame, placement.tile, lines, style)
+  }
+}
+
+fn draw_roster(edit frame: Frame, setup: Setup, selected: Station) {
+  frame.put(side_column, 2, "WHO COOKS", paint.strong)
+  for cook in Cook.all {
+    frame.put(cook_column(cook), 2, paint.centered(cook.title, 5), paint.cook_style(cook))
+  }
+
+  for index, station in Station.all {
+    row = 3 + index
+    marker = if station == selected { ">" } else { " " }
+    frame.put(side_column, row, "{marker}{index + 1} {station.title.pad_end(6)}", Style {
+      reverse: station == selected,
+    })
+
+    if not stoves.has(station) {
+      frame.put(cook_column(:ada) + 1, row, "everyone fetches here", paint.faint)
+      continue
+    }
+
+    for cook in Cook.all {
+      skill = if cook.knows(station) { "*" } else { " " }
+      (box, style) = if setup.covers(cook, station) {
+        ("[x]", paint.cook_style(cook))
+      } else {
+        ("[ ]", paint.faint)
+      }
+
+      frame.put(cook_column(cook) + 1, row, box + skill, style)
+    }
+  }
+
+  frame.put(side_column, 9, "* knows it, so works twice as fast", paint.faint)
+  frame.put_row(side_column, 11, [
+    Run { text: "ORDERS AT ONCE  ", style: paint.strong },
+    Run { text: "- {setup.limit} +", style: paint.warning },
+  ])
+}
+
+fn cook_column(cook: Cook) -> Int { side_column + 11 + 6 * Int(cook) }
+
+fn draw_crew(edit frame: Frame) {
+  for index, cook in Cook.all {
+    frame.put_row(1, paint.lower_row + index, [
+      Run { text: "{cook.name[..1]}  ", style: paint.strong },
+      Run { text: cook.title.pad_end(6), style: paint.cook_style(cook) },
+      Run { text: "{cook.skills[0].name}, {cook.skills[1].name}".pad_end(14) },
+      Run { text: cook.quirk, style: paint.faint },
+    ])
+  }
+}
