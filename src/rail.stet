@@ -1,0 +1,68 @@
+// The night's tickets, in the order that they came in, and the limit on how many are started.
+import ./dish { Dish }
+import ./setup { Limit }
+import ./ticket { Ticket, is_planned }
+
+// A ticket's position on the rail, and a dish's position on that ticket.
+pub data DishId { ticket: Size, dish: Size }
+
+pub type Rail { pub readonly limit: Limit, pub readonly tickets: List<Ticket> = [] }
+  claim @tickets.count(each_ticket => each_ticket.is_open()) <= @limit
+
+pub fn Rail.new(limit: Limit) -> Rail { Rail { limit } }
+
+pub fn Rail.dish(self, id: DishId) -> Dish { @tickets[id.ticket].dishes[id.dish] }
+
+pub fn Rail.open_count(self) -> Size { @tickets.count(each_ticket => each_ticket.is_open()) }
+
+// The dishes that started orders still need, with the oldest order's first.
+pub fn Rail.unfinished(self) -> List<DishId> {
+  var ids = List<DishId>()
+  for number, order in @tickets {
+    for index, each_dish in order.dishes {
+      if order.is_open() and each_dish.stage() != :ready {
+        ids.push(DishId { ticket: number, dish: index })
+      }
+    }
+  }
+
+  ids
+}
+
+pub fn Rail.add(edit self, now: Int, take dishes: List<Dish>) {
+  @tickets.push(Ticket.new(now, dishes))
+}
+
+// Does the tick of work on a dish that ends at `now`.
+pub fn Rail.advance(edit self, id: DishId, now: Int) { @tickets[id.ticket].advance(id.dish, now) }
+
+// The chef's round, after every tick: sends out what's ready, starts what the limit allows, and
+// revises every plan.
+pub fn Rail.expedite(edit self, now: Int) {
+  claim every order in @tickets {
+    if order.is_open() { is_planned(order, now) }
+  }
+
+  for number in 0..@tickets.size { @tickets[number].serve_if_ready(now) }
+  for number in 0..@tickets.size {
+    if @tickets[number].status == :queued and @open_count() < @limit { @tickets[number].start() }
+  }
+
+  for number in 0..@tickets.size {
+    if @tickets[number].is_open() { @tickets[number].revise(now) }
+  }
+}
+
+test "orders beyond the limit wait, and are started oldest first" {
+  var rail = Rail.new(2)
+  for now in 0..4 { rail.add(now, [Dish { item: :mussels, haul: 1, carry: 1 }]) }
+  rail.expedite(4)
+  expect rail.tickets.map(order => order.status) == [:started, :started, :queued, :queued]
+
+  id = DishId { ticket: 1, dish: 0 }
+  for now in 5..23 { rail.advance(id, now) }
+  expect rail.unfinished() == [DishId { ticket: 0, dish: 0 }]
+  rail.expedite(22)
+  expect rail.tickets.map(order => order.status) == [:started, :served(22), :started, :queued]
+  expect rail.tickets[2].due == 40
+}
