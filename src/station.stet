@@ -11,3 +11,4 @@ pub table Station | title: Str | heat: Size {
 }
 
 pub const stoves: List<Station> = [:grill, :range, :oven, :fryer, :pots]
+pub const pans_per_stove = 2
