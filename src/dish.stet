@@ -22,6 +22,9 @@ pub type Steps = Int where 0 <= it <= floor.columns * floor.rows
 
 pub type Stage = unstarted | hauling | prepping | cooking | plating | carrying | ready
 
+// A ticket's position on the rail, and a dish's position on that ticket.
+pub data DishId { ticket: Size, dish: Size }
+
 // `haul` is the walk from the shelf to the stove, and `carry` is the walk from there to the pass.
 // `done` counts the ticks of work so far, and `start` is when the chef wants that work to begin.
 pub data Dish { item: Item, haul: Steps, carry: Steps, done: Size = 0, start: Int = 0 }

@@ -1,10 +1,7 @@
 // The night's tickets, in the order that they came in, and the limit on how many are started.
-import ./dish { Dish }
+import ./dish { Dish, DishId }
 import ./setup { Limit }
 import ./ticket { Ticket, is_planned }
-
-// A ticket's position on the rail, and a dish's position on that ticket.
-pub data DishId { ticket: Size, dish: Size }
 
 pub type Rail { pub readonly limit: Limit, pub readonly tickets: List<Ticket> = [] }
   claim @tickets.count(each_ticket => each_ticket.is_open()) <= @limit

@@ -1,0 +1,76 @@
+// Decides who does what next.
+part of service
+
+// A cook who's this many ticks early for a job waits for it, rather than pacing to and fro.
+const ticks_worth_waiting = 3
+
+pub fn Service.worker_on(self, id: DishId) -> Size? {
+  @workers.find_where(each_worker => each_worker.task == :dish(id))
+}
+
+// The dishes that have one of a stove's pans. It's reserved as soon as a cook is sent to the shelf.
+pub fn Service.pans(self, stove: Station) -> List<DishId> {
+  @rail.unfinished().filter(
+    id => @rail.dish(id).item.stove == stove and match @rail.dish(id).stage() {
+      :unstarted => @worker_on(id) is not none
+      :hauling | :prepping | :cooking | :plating => true
+      :carrying | :ready => false
+    }
+  )
+}
+
+fn Service.lacks_pan(self, food: Dish) -> Bool {
+  food.stage() == :unstarted and @pans(food.item.stove).size >= pans_per_stove
+}
+
+// How soon a dish needs a cook.
+fn Service.needed_in(self, food: Dish) -> Int {
+  match food.stage() {
+    :unstarted => food.start - @now
+    :cooking => food.plate_from() - food.done
+    :hauling | :prepping | :plating | :carrying | :ready => 0
+  }
+}
+
+// Where a dish's cook has to go next.
+fn destination(food: Dish) -> Place {
+  match food.stage() {
+    :unstarted => :station(:shelf)
+    :hauling | :prepping | :cooking | :plating => :station(food.item.stove)
+    :carrying | :ready => :pass
+  }
+}
+
+// Returns the worker who would take a dish, if it has a pan and no cook yet.
+fn Service.free_worker(self, id: DishId) -> Size? {
+  food = @rail.dish(id)
+  if @worker_on(id) is not none or @lacks_pan(food) { return none }
+  @setup.cooks_at(food.item.stove)
+    .filter_map(cook => @workers.find_where(other => other.cook == cook and other.task == :idle))
+    .first()
+}
+
+// The oldest order goes first, and within it the dish that has the most work left. A job is handed
+// out only once it's needed. A cook who was tied to a later one could wait forever for a start that
+// keeps slipping because they're waiting.
+fn Service.hand_out_jobs(edit self) {
+  for id in @rail.unfinished().sorted_by(id => (id.ticket, -@rail.dish(id).left())) {
+    if @needed_in(@rail.dish(id)) <= 0 and @free_worker(id) is some(index) {
+      @workers[index].take_job(id)
+    }
+  }
+}
+
+// An idle cook sets out in time for their next job, or else goes back to their post. Returns none
+// if they should stay where they are.
+fn Service.idle_destination(self, index: Size) -> Place? {
+  idler = @workers[index]
+  coming = @rail.unfinished().filter(id => @free_worker(id) == index).map(id => @rail.dish(id))
+  if coming.min_by(food => @needed_in(food)) is some(food) {
+    spare = @needed_in(food) - @routes.distance(idler.tile, destination(food))
+    if spare <= 0 { return destination(food) }
+    if spare <= ticks_worth_waiting { return none }
+  }
+
+  :station(post(@setup, idler.cook) else panic("only cooks who have a station come to work"))
+}

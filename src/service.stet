@@ -1,0 +1,89 @@
+// One night's service, a tick at a time. It uses no ports and no chance, so the same kitchen and
+// the same orders always give the same night.
+part dispatch, turns
+
+import ./crew { Cook }
+import ./dish { Dish, DishId, Item }
+import ./night { Order }
+import ./rail { Rail }
+import ./routes { Place, Routes }
+import ./setup { Setup }
+import ./station { Station, pans_per_stove, stoves }
+import ./ticket { is_planned }
+import ./worker { Worker }
+
+pub type Service {
+  pub readonly setup: Setup,
+  routes: Routes,
+  pub readonly orders: List<Order>,
+  pub readonly rail: Rail,
+  pub readonly workers: List<Worker>,
+  pub readonly now: Int = 0,
+}
+
+// Fails if the kitchen can't open. A cook who has no station gets the night off.
+pub fn Service.new(take setup: Setup, take orders: List<Order>) -> Service {
+  if setup.problem() is some(problem) { fail problem }
+
+  workers = Cook.all.filter_map(cook => Worker.new(cook, setup.layout.spot(try post(setup, cook))))
+  var service = Service {
+    setup,
+    routes: Routes.new(setup.layout),
+    orders,
+    rail: Rail.new(setup.limit),
+    workers,
+  }
+
+  service.call_orders()
+  service
+}
+
+// Where a cook waits when there's nothing to do.
+fn post(setup: Setup, cook: Cook) -> Station? {
+  stoves.first_where(stove => setup.covers(cook, stove))
+}
+
+pub fn Service.served_count(self) -> Size {
+  @rail.tickets.count(order => order.status is :served(_))
+}
+
+pub fn Service.is_over(self) -> Bool { @served_count() == @orders.size }
+
+pub fn Service.tick(edit self) {
+  // Whatever slipped in this tick, the chef has already revised the plan for it.
+  claim every order in @rail.tickets {
+    if order.is_open() { is_planned(order, @now) }
+  }
+
+  @hand_out_jobs()
+  @now += 1
+
+  // The stoves go first, so that a dish that's put on one doesn't advance twice in a tick.
+  for id in @rail.unfinished() {
+    if @rail.dish(id).stage() == :cooking { @rail.advance(id, @now) }
+  }
+
+  for index in 0..@workers.size { @take_turn(index) }
+  @call_orders()
+}
+
+pub fn Service.run_to_close(edit self) {
+  while not @is_over() { @tick() }
+}
+
+fn Service.call_orders(edit self) {
+  while @orders.get(@rail.tickets.size) is some(order) and order.at <= @now {
+    @rail.add(@now, order.items.map(item => @new_dish(item)))
+  }
+
+  @rail.expedite(@now)
+}
+
+fn Service.new_dish(self, item: Item) -> Dish {
+  stove = @setup.layout.spot(item.stove)
+  Dish {
+    item,
+    haul: @routes.distance(stove, :station(:shelf)),
+    carry: @routes.distance(stove, :pass),
+  }
+}
