@@ -52,6 +52,8 @@ pub fn Dish.stage(self) -> Stage {
   if @done < @total() { :carrying } else { :ready }
 }
 
+pub fn Dish.is_in_hand(self) -> Bool { @stage() is :hauling | :carrying }
+
 test "a dish goes through its stages in order, for as long as the menu says" {
   stages = List.filled_by(22, done => Dish { item: :mussels, haul: 2, carry: 3, done }.stage())
   runs = stages.chunks_by(stage => stage).map(run => "{run[0]} {run.size}")

@@ -2,6 +2,8 @@
 import ./dish { Dish, DishId }
 import ./setup { Limit }
 import ./ticket { Ticket, is_planned }
+import ./worker { Worker }
+import ./floor
 
 pub type Rail { pub readonly limit: Limit, pub readonly tickets: List<Ticket> = [] }
   claim @tickets.count(each_ticket => each_ticket.is_open()) <= @limit
@@ -30,8 +32,20 @@ pub fn Rail.add(edit self, now: Int, take dishes: List<Dish>) {
   @tickets.push(Ticket.new(now, dishes))
 }
 
-// Does the tick of work on a dish that ends at `now`.
-pub fn Rail.advance(edit self, id: DishId, now: Int) { @tickets[id.ticket].advance(id.dish, now) }
+// A cook does the tick of work on a dish that ends at `now`. The tickets can be changed only from
+// this module, so this and `simmer` are the only ways for a dish to make progress.
+pub fn Rail.work(edit self, id: DishId, by_whom: Worker, now: Int) {
+  proved require by_whom.task == :dish(id) and not by_whom.is_cooling_off()
+
+  @tickets[id.ticket].advance(id.dish, now)
+}
+
+// Advances a dish if it's cooking, which is the one stage that needs no cook.
+pub fn Rail.simmer(edit self, id: DishId, now: Int) {
+  claim if (old self).dish(id).stage() != :cooking { identical(self, old self) }
+
+  if @dish(id).stage() == :cooking { @tickets[id.ticket].advance(id.dish, now) }
+}
 
 // The chef's round, after every tick: sends out what's ready, starts what the limit allows, and
 // revises every plan.
@@ -57,7 +71,9 @@ test "orders beyond the limit wait, and are started oldest first" {
   expect rail.tickets.map(order => order.status) == [:started, :started, :queued, :queued]
 
   id = DishId { ticket: 1, dish: 0 }
-  for now in 5..23 { rail.advance(id, now) }
+  var cruz = Worker.new(:cruz, floor.door)
+  cruz.take_job(id)
+  for now in 5..23 { rail.work(id, cruz, now) }
   expect rail.unfinished() == [DishId { ticket: 0, dish: 0 }]
   rail.expedite(22)
   expect rail.tickets.map(order => order.status) == [:started, :served(22), :started, :queued]

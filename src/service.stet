@@ -4,6 +4,7 @@ part dispatch, turns
 
 import ./crew { Cook }
 import ./dish { Dish, DishId, Item }
+import ./floor { Tile }
 import ./night { Order }
 import ./rail { Rail }
 import ./routes { Place, Routes }
@@ -59,11 +60,9 @@ pub fn Service.tick(edit self) {
   @now += 1
 
   // The stoves go first, so that a dish that's put on one doesn't advance twice in a tick.
-  for id in @rail.unfinished() {
-    if @rail.dish(id).stage() == :cooking { @rail.advance(id, @now) }
-  }
-
+  for id in @rail.unfinished() { @rail.simmer(id, @now) }
   for index in 0..@workers.size { @take_turn(index) }
+  @wear_down()
   @call_orders()
 }
 

@@ -17,7 +17,7 @@ test "a kitchen that has a problem doesn't open" {
 
 test "a dish takes its walks and its recipe's time" {
   // Ada walks 3 to the shelf, takes 1 there, hauls 3, makes it in 4 + 46 + 3, and carries it 3.
-  expect plate_times(Setup.new(), [:ribeye]) == [63]
+  expect plate_times(alone(:ada), [:ribeye]) == [63]
 }
 
 test "a cook who doesn't know a stove preps and plates at half speed" {
@@ -25,7 +25,9 @@ test "a cook who doesn't know a stove preps and plates at half speed" {
 }
 
 test "in a quiet kitchen, a slow dish and a quick one finish together" {
-  times = plate_times(Setup.new(), [:mussels, :ribeye])
+  // With just two cooks, nobody stands in the aisle.
+  roster = Set.of(stoves.map(stove => (if stove == :pots { Cook.cruz } else { Cook.ada }, stove)))
+  times = plate_times(Setup { ..Setup.new(), roster }, [:mussels, :ribeye])
   expect times[0] == times[1]
 }
 
@@ -39,6 +41,52 @@ test "a third dish waits for one of a stove's two pans" {
   expect service.rail.tickets[1].dishes[0].stage() == :cooking
 }
 
+test "two cooks who need the same tile collide, and then squeeze past" {
+  var service = rush(Setup.new(), [[:ribeye], [:salmon], [:chicken]])
+  while service.workers.all(other => other.blocked_by is none) { service.tick() }
+  index = service.workers.find_where(other => other.blocked_by is not none) else panic("one is")
+  blocked = service.workers[index]
+  expect blocked.temper() > 0
+  service.tick()
+  expect service.workers[index].tile != blocked.tile
+}
+
+// Runs until Bo, who hates heat and has the middle of the hot line, has had enough.
+fn until_bo_storms_off(take setup: Setup) -> Service {
+  var service = rush(setup, List.filled(6, [:risotto, :ribeye, :chicken]))
+  while not service.workers[1].is_cooling_off() { service.tick() }
+  service
+}
+
+test "a cook who boils over goes to the walk-in, and comes back calm" {
+  var service = until_bo_storms_off(Setup.new())
+  expect service.workers[1].temper() >= worker.boiling_point
+  while service.workers[1].task == :storming { service.tick() }
+  expect service.workers[1].task == :cooling and service.workers[1].tile == floor.door
+
+  entered = service.now
+  while service.workers[1].task == :cooling { service.tick() }
+  expect service.now - entered >= 20 and service.workers[1].temper() < 50
+}
+
+test "a station stops while its only cook is away, and goes on if it has another" {
+  has_backup = each(false, true)
+  var staffed = Setup.new()
+  if has_backup { staffed.toggle(:cruz, :range) }
+  var service = until_bo_storms_off(staffed), was_worked = false
+  while service.workers[1].is_cooling_off() {
+    for other in service.workers {
+      if other.task is :dish(id) and service.rail.dish(id).item.stove == :range {
+        was_worked = true
+      }
+    }
+
+    service.tick()
+  }
+
+  expect was_worked == has_backup
+}
+
 // Compares two ticks by what a player could see.
 fn check_tick(before: Service, after: Service) {
   expect after.rail.open_count() <= after.setup.limit
@@ -46,19 +94,24 @@ fn check_tick(before: Service, after: Service) {
   for index, moved in after.workers {
     from = before.workers[index].tile
     expect after.setup.layout.is_floor(moved.tile)
+    if moved.task == :cooling { expect moved.tile == floor.door }
     expect (moved.tile.x - from.x).abs() + (moved.tile.y - from.y).abs() <= 1
   }
 
+  was_cooling = before.workers.filter(other => other.is_cooling_off()).map(other => other.cook)
   for id in before.rail.unfinished() {
     (was, food) = (before.rail.dish(id), after.rail.dish(id))
     if food.done == was.done { continue }
     expect food.done == was.done + 1
     if was.stage() == :unstarted { expect was.start == before.now }
 
-    // Unless it's cooking by itself, one of its own cooks is where the work is.
+    // Unless it's cooking by itself, one of its own cooks is where the work is, and isn't cooling
+    // off.
     layout = after.setup.layout
     tiles = after.workers
-      .filter(other => after.setup.covers(other.cook, food.item.stove))
+      .filter(
+        other => after.setup.covers(other.cook, food.item.stove) and not was_cooling.has(other.cook)
+      )
       .map(other => other.tile)
     if was.stage() == :unstarted { expect tiles.has(layout.spot(:shelf)) }
     if was.stage() is :prepping | :plating { expect tiles.has(layout.spot(food.item.stove)) }

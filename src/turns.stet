@@ -3,32 +3,84 @@ part of service
 
 fn Service.take_turn(edit self, index: Size) {
   match @workers[index].task {
-    :idle => if @idle_destination(index) is some(place) { @walk(index, place) }
+    :idle => if @idle_destination(index) is some(place) { @stroll(index, place) }
     :dish(id) => @attend(index, id)
+    :storming => if @workers[index].tile == floor.door {
+      @workers[index].enter_walk_in()
+    } else {
+      _ = @push_toward(index, :walk_in)
+    }
+    :cooling => @workers[index].cool_down()
   }
 }
 
 fn Service.attend(edit self, index: Size, id: DishId) {
+  proved require index < @workers.size and @workers[index].task == :dish(id)
+
   food = @rail.dish(id)
-  cook = @workers[index].cook
-
+  is_slow = not @workers[index].cook.knows(food.item.stove)
   if @routes.distance(@workers[index].tile, destination(food)) > 0 {
-    @walk(index, destination(food))
-
     // A step is progress only if the food is in hand.
-    if food.stage() is not :hauling | :carrying { return }
-  } else if food.stage() is :prepping | :plating
-      and not cook.knows(food.item.stove)
-      and @now % 2 == 0 {
+    if not @push_toward(index, destination(food)) or not food.is_in_hand() { return }
+  } else if food.stage() is :prepping | :plating and is_slow and @now % 2 == 0 {
     return
   }
 
-  @rail.advance(id, @now)
+  @rail.work(id, @workers[index], @now)
   if @rail.dish(id).stage() is :cooking | :ready { @workers[index].finish_job() }
 }
 
-fn Service.walk(edit self, index: Size, to: Place) {
-  if @routes.next_steps(@workers[index].tile, to).first() is some(tile) {
-    @workers[index].tile = tile
+// The workers who are on a tile. Those inside the walk-in are in nobody's way.
+pub fn Service.workers_at(self, tile: Tile) -> List<Size> {
+  List
+    .filled_by(@workers.size, index => Size(index))
+    .filter(index => @workers[index].tile == tile and @workers[index].task != :cooling)
+}
+
+fn Service.free_step(self, from: Tile, to: Place) -> Tile? {
+  @routes.next_steps(from, to).first_where(tile => @workers_at(tile).is_empty())
+}
+
+// A cook who isn't in a hurry waits for the way to clear.
+fn Service.stroll(edit self, index: Size, to: Place) {
+  if @free_step(@workers[index].tile, to) is some(tile) { @workers[index].step_to(tile) }
+}
+
+// Takes a step, or collides and returns false. The step after a collision squeezes onto the other
+// cook's tile, so that no aisle can stay blocked.
+fn Service.push_toward(edit self, index: Size, to: Place) -> Bool {
+  from = @workers[index].tile
+  tile = @free_step(from, to) else @routes.next_steps(from, to)[0]
+  if @workers[index].blocked_by is none and @workers_at(tile).first() is some(other) {
+    @workers[index].run_into(@workers[other].cook)
+    @workers[other].feel_bump()
+    return false
+  }
+
+  @workers[index].step_to(tile)
+  true
+}
+
+// A stove is lit while it has a pan on it.
+pub fn Service.lit_stoves(self) -> List<Station> {
+  stoves.filter(
+    stove => @pans(stove).any(id => @rail.dish(id).stage() is :prepping | :cooking | :plating)
+  )
+}
+
+fn Service.wear_down(edit self) {
+  lit = @lit_stoves()
+  for index in 0..@workers.size {
+    if @workers[index].is_cooling_off() { continue }
+
+    tile = @workers[index].tile
+    @workers[index].feel_heat(@setup.layout.heat(tile, lit))
+    if @workers_at(tile).size > 1 { @workers[index].feel_elbow() }
+
+    // However angry they are, they put down what they're holding first.
+    has_full_hands = @workers[index].task is :dish(id) and @rail.dish(id).is_in_hand()
+    if @workers[index].temper() >= worker.boiling_point and not has_full_hands {
+      @workers[index].storm_off()
+    }
   }
 }

@@ -1,22 +1,124 @@
-// A cook during service.
+// A cook during service: where they are, what they're doing and how near they are to boiling over.
 import ./crew { Cook }
 import ./dish { DishId }
 import ./floor { Tile }
 
-pub type Task = idle | dish(DishId)
+pub const boiling_point = 1000
 
-pub type Worker { pub readonly cook: Cook, pub tile: Tile, pub readonly task: Task = :idle }
+// These are in points of temper. The walk-in, heat and elbows act once a tick.
+const walk_in_relief = 50
+const bearable_heat = 3
+const points_per_degree = 2
+const bump_points = 60
+const elbow_points = 15
+
+// A cook who is `storming` is on the way to the walk-in, and one who is `cooling` is inside it.
+pub type Task = idle | dish(DishId) | storming | cooling
+
+pub type Grievance = heat | collisions
+
+pub type Worker {
+  pub readonly cook: Cook,
+  pub tile: Tile,
+  pub readonly task: Task = :idle,
+  // A temper is kept in two parts, so that the review can say what wore a cook down.
+  heat_temper: Size = 0,
+  bump_temper: Size = 0,
+  // Who they've just run into. They squeeze past on their next step.
+  pub readonly blocked_by: Cook? = none,
+}
 
 pub fn Worker.new(cook: Cook, tile: Tile) -> Worker { Worker { cook, tile } }
 
+pub fn Worker.temper(self) -> Int { @heat_temper + @bump_temper }
+
+pub fn Worker.grievance(self) -> Grievance {
+  if @bump_temper > @heat_temper { :collisions } else { :heat }
+}
+
+pub fn Worker.is_cooling_off(self) -> Bool {
+  claim result == (@task == :storming or @task == :cooling)
+
+  @task is :storming | :cooling
+}
+
 pub fn Worker.take_job(edit self, id: DishId) {
-  require @task == :idle
+  proved require @task == :idle
 
   @task = :dish(id)
 }
 
 pub fn Worker.finish_job(edit self) {
-  require @task is :dish(_)
+  proved require @task is :dish(_)
 
   @task = :idle
+}
+
+// Mild heat lets a temper settle, and anything more raises it.
+pub fn Worker.feel_heat(edit self, heat: Int) {
+  if heat > bearable_heat {
+    @heat_temper += (heat - bearable_heat) * points_per_degree * @cook.heat_percent / 100
+  } else {
+    @calm_down(bearable_heat - heat)
+  }
+}
+
+pub fn Worker.feel_bump(edit self) { @bump_temper += bump_points * @cook.bump_percent / 100 }
+
+pub fn Worker.feel_elbow(edit self) { @bump_temper += elbow_points * @cook.bump_percent / 100 }
+
+pub fn Worker.run_into(edit self, other: Cook) {
+  @blocked_by = other
+  @feel_bump()
+}
+
+pub fn Worker.step_to(edit self, tile: Tile) {
+  @tile = tile
+  @blocked_by = none
+}
+
+// Both parts of the temper shrink in proportion.
+fn Worker.calm_down(edit self, points: Size) {
+  before = @temper()
+  after = max(before - points, 0)
+  @heat_temper = if after == 0 { 0 } else { @heat_temper * after / before }
+  @bump_temper = after - @heat_temper
+}
+
+// Drops any job, which another cook of that station can then pick up.
+pub fn Worker.storm_off(edit self) {
+  @task = :storming
+  @blocked_by = none
+}
+
+pub fn Worker.enter_walk_in(edit self) { @task = :cooling }
+
+pub fn Worker.cool_down(edit self) {
+  // Nobody comes back before they're calm.
+  claim @task == if @temper() == 0 { :idle } else { old @task }
+
+  @calm_down(walk_in_relief)
+  if @temper() == 0 { @task = :idle }
+}
+
+test "the same heat and the same bump wear different cooks down differently" {
+  var ada = Worker.new(:ada, floor.door), bo = Worker.new(:bo, floor.door)
+  for _ in 0..4 {
+    ada.feel_heat(13)
+    bo.feel_heat(13)
+  }
+
+  ada.feel_bump()
+  bo.feel_bump()
+  expect ada.temper() == 56 + 96 and ada.grievance() == :collisions
+  expect bo.temper() == 112 + 42 and bo.grievance() == :heat
+}
+
+test "a temper settles away from the stoves, but never below calm" {
+  var bo = Worker.new(:bo, floor.door)
+  bo.feel_bump()
+  bo.feel_heat(0)
+  expect bo.temper() == 39
+  for _ in 0..20 { bo.feel_heat(0) }
+  expect bo.temper() == 0
 }
