@@ -1,6 +1,6 @@
 // One night's service, a tick at a time. It uses no ports and no chance, so the same kitchen and
 // the same orders always give the same night.
-part dispatch, turns
+part dispatch, holdups, turns
 
 import ./crew { Cook }
 import ./dish { Dish, DishId, Item }
@@ -11,7 +11,7 @@ import ./routes { Place, Routes }
 import ./setup { Setup }
 import ./station { Station, pans_per_stove, stoves }
 import ./ticket { is_planned }
-import ./worker { Worker }
+import ./worker { Grievance, Worker }
 
 pub type Service {
   pub readonly setup: Setup,
@@ -20,6 +20,7 @@ pub type Service {
   pub readonly rail: Rail,
   pub readonly workers: List<Worker>,
   pub readonly now: Int = 0,
+  pub readonly slips: List<Slip> = [],
 }
 
 // Fails if the kitchen can't open. A cook who has no station gets the night off.
@@ -57,11 +58,13 @@ pub fn Service.tick(edit self) {
   }
 
   @hand_out_jobs()
+  var holdups = @neglected()
   @now += 1
 
   // The stoves go first, so that a dish that's put on one doesn't advance twice in a tick.
   for id in @rail.unfinished() { @rail.simmer(id, @now) }
-  for index in 0..@workers.size { @take_turn(index) }
+  for index in 0..@workers.size { @take_turn(index, edit holdups) }
+  @record_slips(holdups)
   @wear_down()
   @call_orders()
 }

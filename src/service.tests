@@ -119,6 +119,63 @@ fn check_tick(before: Service, after: Service) {
   }
 }
 
+// A table's plan moves just when a slip is recorded, and the recorded holdup really happened.
+fn check_slips(before: Service, after: Service) {
+  fresh = after.slips[before.slips.size..]
+  for number, order in before.rail.tickets {
+    if not order.is_open() { continue }
+    expect after.rail.tickets[number].due
+      == order.due + fresh.count(slip => slip.id.ticket == number)
+  }
+
+  for slip in fresh {
+    food = before.rail.dish(slip.id)
+    expect after.rail.dish(slip.id).done == food.done
+    expect before.now + food.left() == before.rail.tickets[slip.id.ticket].due
+    match slip.holdup {
+      :cooling_off(cook, _) => {
+        expect before.setup.covers(cook, food.item.stove) and before.worker(cook).is_cooling_off()
+      }
+      :collision(cook, other) => {
+        expect cook != other and before.setup.covers(cook, food.item.stove)
+        expect after.worker(cook).tile == before.worker(cook).tile
+        expect after.worker(cook).blocked_by == other or after.worker(cook).is_cooling_off()
+      }
+      :busy(cook) => {
+        expect before.setup.covers(cook, food.item.stove)
+          and not before.worker(cook).is_cooling_off()
+        expect after.worker(cook).task != :dish(slip.id)
+      }
+      :no_pan => expect food.stage() == :unstarted and after.worker_on(slip.id) is none
+      :unfamiliar(cook) => {
+        expect not cook.knows(food.item.stove)
+        expect after.worker(cook).tile == after.setup.layout.spot(food.item.stove)
+      }
+      :walking(cook) => expect after.worker(cook).tile != before.worker(cook).tile
+    }
+  }
+}
+
+fn Service.worker(self, cook: Cook) -> Worker {
+  @workers.first_where(other => other.cook == cook) else panic("{cook} has the night off")
+}
+
+// How many ticks a table's slowest dishes lost to this holdup.
+fn ticks_lost(take service: Service, number: Size, holdup: Holdup) -> Int {
+  service.run_to_close()
+  service.slips.count(slip => slip.id.ticket == number and slip.holdup == holdup)
+}
+
+test "each slip is put down to what caused it" {
+  expect ticks_lost(rush(alone(:bo), [[:ribeye]]), 0, :walking(:bo)) == 3
+  expect ticks_lost(rush(alone(:bo), [[:ribeye]]), 0, :unfamiliar(:bo)) == 7
+
+  // Ada is tied up with the first burger until she has fetched it and prepped it.
+  expect ticks_lost(rush(alone(:ada), [[:burger], [:burger]]), 1, :busy(:ada)) == 3 + 1 + 3 + 4
+  expect ticks_lost(rush(alone(:ada), [[:burger], [:burger], [:burger]]), 2, :no_pan) > 20
+  expect ticks_lost(rush(Setup.new(), [[:ribeye]]), 0, :collision(:ada, :dot)) > 0
+}
+
 test "in any kitchen, every table gets what it ordered" (
   changes: List<Change>,
   limit: setup.Limit,
@@ -130,6 +187,7 @@ test "in any kitchen, every table gets what it ordered" (
     before = service
     service.tick()
     check_tick(before, service)
+    check_slips(before, service)
     expect service.now < 10_000
   }
 

@@ -1,33 +1,37 @@
 // What one cook does in one tick.
 part of service
 
-fn Service.take_turn(edit self, index: Size) {
+fn Service.take_turn(edit self, index: Size, edit holdups: Map<DishId, Holdup>) {
   match @workers[index].task {
     :idle => if @idle_destination(index) is some(place) { @stroll(index, place) }
-    :dish(id) => @attend(index, id)
+    :dish(id) => if @attend(index, id) is some(holdup) { holdups[id] = holdup }
     :storming => if @workers[index].tile == floor.door {
       @workers[index].enter_walk_in()
     } else {
-      _ = @push_toward(index, :walk_in)
+      @push_toward(index, :walk_in)
     }
     :cooling => @workers[index].cool_down()
   }
 }
 
-fn Service.attend(edit self, index: Size, id: DishId) {
+// Works on a dish, or returns what prevented that.
+fn Service.attend(edit self, index: Size, id: DishId) -> Holdup? {
   proved require index < @workers.size and @workers[index].task == :dish(id)
 
   food = @rail.dish(id)
-  is_slow = not @workers[index].cook.knows(food.item.stove)
+  cook = @workers[index].cook
   if @routes.distance(@workers[index].tile, destination(food)) > 0 {
-    // A step is progress only if the food is in hand.
-    if not @push_toward(index, destination(food)) or not food.is_in_hand() { return }
-  } else if food.stage() is :prepping | :plating and is_slow and @now % 2 == 0 {
-    return
+    @push_toward(index, destination(food))
+    if @workers[index].blocked_by is some(other) { return :collision(cook, other) }
+    if not food.is_in_hand() { return :walking(cook) }
+  } else if food.stage() is :prepping | :plating and not cook.knows(food.item.stove) {
+    // They work at half speed.
+    if @now % 2 == 0 { return :unfamiliar(cook) }
   }
 
   @rail.work(id, @workers[index], @now)
   if @rail.dish(id).stage() is :cooking | :ready { @workers[index].finish_job() }
+  none
 }
 
 // The workers who are on a tile. Those inside the walk-in are in nobody's way.
@@ -46,19 +50,17 @@ fn Service.stroll(edit self, index: Size, to: Place) {
   if @free_step(@workers[index].tile, to) is some(tile) { @workers[index].step_to(tile) }
 }
 
-// Takes a step, or collides and returns false. The step after a collision squeezes onto the other
+// Takes a step, or collides. The step after a collision squeezes onto the other
 // cook's tile, so that no aisle can stay blocked.
-fn Service.push_toward(edit self, index: Size, to: Place) -> Bool {
+fn Service.push_toward(edit self, index: Size, to: Place) {
   from = @workers[index].tile
   tile = @free_step(from, to) else @routes.next_steps(from, to)[0]
   if @workers[index].blocked_by is none and @workers_at(tile).first() is some(other) {
     @workers[index].run_into(@workers[other].cook)
     @workers[other].feel_bump()
-    return false
+  } else {
+    @workers[index].step_to(tile)
   }
-
-  @workers[index].step_to(tile)
-  true
 }
 
 // A stove is lit while it has a pan on it.

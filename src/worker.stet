@@ -19,11 +19,13 @@ pub type Grievance = heat | collisions
 
 pub type Worker {
   pub readonly cook: Cook,
-  pub tile: Tile,
+  pub readonly tile: Tile,
   pub readonly task: Task = :idle,
   // A temper is kept in two parts, so that the review can say what wore a cook down.
   heat_temper: Size = 0,
   bump_temper: Size = 0,
+  // What did the most to send them to the walk-in, the last time that they went.
+  pub readonly grievance: Grievance = :heat,
   // Who they've just run into. They squeeze past on their next step.
   pub readonly blocked_by: Cook? = none,
 }
@@ -31,10 +33,6 @@ pub type Worker {
 pub fn Worker.new(cook: Cook, tile: Tile) -> Worker { Worker { cook, tile } }
 
 pub fn Worker.temper(self) -> Int { @heat_temper + @bump_temper }
-
-pub fn Worker.grievance(self) -> Grievance {
-  if @bump_temper > @heat_temper { :collisions } else { :heat }
-}
 
 pub fn Worker.is_cooling_off(self) -> Bool {
   claim result == (@task == :storming or @task == :cooling)
@@ -88,6 +86,7 @@ fn Worker.calm_down(edit self, points: Size) {
 // Drops any job, which another cook of that station can then pick up.
 pub fn Worker.storm_off(edit self) {
   @task = :storming
+  @grievance = if @bump_temper > @heat_temper { :collisions } else { :heat }
   @blocked_by = none
 }
 
@@ -110,8 +109,10 @@ test "the same heat and the same bump wear different cooks down differently" {
 
   ada.feel_bump()
   bo.feel_bump()
-  expect ada.temper() == 56 + 96 and ada.grievance() == :collisions
-  expect bo.temper() == 112 + 42 and bo.grievance() == :heat
+  ada.storm_off()
+  bo.storm_off()
+  expect ada.temper() == 56 + 96 and ada.grievance == :collisions
+  expect bo.temper() == 112 + 42 and bo.grievance == :heat
 }
 
 test "a temper settles away from the stoves, but never below calm" {

@@ -1,0 +1,46 @@
+// Records why each table's slowest dish slipped, at the moment that it does.
+part of service
+
+pub type Holdup =
+  | cooling_off(Cook, Grievance)
+  | collision(Cook, Cook)
+  | busy(Cook)  // with another dish
+  | no_pan
+  | unfamiliar(Cook)  // with the stove
+  | walking(Cook)     // to the dish, with empty hands
+
+// In the tick that ended at `at`, this dish was its table's slowest and made no progress. So the
+// table is served one tick later for each slip.
+pub data Slip { at: Int, id: DishId, holdup: Holdup }
+
+// Says why each dish that needs a cook didn't get one when the jobs were handed out.
+fn Service.neglected(self) -> Map<DishId, Holdup> {
+  waiting =
+    @rail.unfinished().filter(id => @needed_in(@rail.dish(id)) <= 0 and @worker_on(id) is none)
+  Map.of(waiting, id => (id, @why_neglected(@rail.dish(id))))
+}
+
+fn Service.why_neglected(self, food: Dish) -> Holdup {
+  staff = @workers.filter(other => @setup.covers(other.cook, food.item.stove))
+
+  // If the whole station is in the walk-in, a free pan wouldn't have helped.
+  if @lacks_pan(food) and not staff.all(other => other.is_cooling_off()) { return :no_pan }
+  if staff.first_where(other => other.is_cooling_off()) is some(absent) {
+    return :cooling_off(absent.cook, absent.grievance)
+  }
+
+  :busy(@setup.cooks_at(food.item.stove)[0])
+}
+
+// Call this between a tick's work and the chef's round, while `due` is still the old plan.
+fn Service.record_slips(edit self, holdups: Map<DishId, Holdup>) {
+  for number, order in @rail.tickets {
+    if not order.is_open() { continue }
+
+    id = DishId { ticket: number, dish: order.slowest() }
+    if @now + @rail.dish(id).left() > order.due {
+      holdup = holdups.get(id) else panic("a dish that's needed either advances or is held up")
+      @slips.push(Slip { at: @now, id, holdup })
+    }
+  }
+}
