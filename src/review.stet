@@ -1,0 +1,93 @@
+// What the guests thought of the night, and why each cold plate was cold.
+import ./dish { Item }
+import ./night { ticks_per_minute }
+import ./service { Holdup, Service, Slip }
+import ./ticket { Ticket }
+
+// A plate that waits on the pass for longer than this is cold.
+pub const stays_hot = 2 * ticks_per_minute
+
+// A table takes off a star once it has waited for longer than `patience`, and then another after
+// each `grumble_interval`.
+pub const patience = 16 * ticks_per_minute
+const grumble_interval = 4 * ticks_per_minute
+const stars_per_cold_plate = 2
+
+pub fn is_cold(sat: Int) -> Bool { sat > stays_hot }
+
+// One holdup's share of a plate's wait. `item` is the dish that it delayed, starting at `from`.
+pub data Cause { item: Item, holdup: Holdup, ticks: Int, from: Int }
+
+// `sat` is its wait on the pass. The causes add up to that, and the largest comes first.
+pub data ColdPlate { ticket: Size, item: Item, ready_at: Int, sat: Int, causes: List<Cause> }
+
+pub data Visit { wait: Int, plates: Size, cold_plates: List<ColdPlate> }
+
+pub fn Visit.stars(self) -> Int {
+  claim 1 <= result <= 5
+  claim (result == 5) == (@cold_plates.is_empty() and @wait <= patience)
+
+  grumbles = max(@wait - patience, 0).ceil_div(grumble_interval)
+  max(5 - grumbles - stars_per_cold_plate * @cold_plates.size, 1)
+}
+
+// Returns none until the table has been served.
+pub fn visit(dinner: Service, number: Size) -> Visit? {
+  order = dinner.rail.tickets[number]
+  :served(served_at) = order.status else return none
+  cold_plates = order.plates.filter(plate => is_cold(served_at - plate.at)).map(plate => {
+    sat = served_at - plate.at
+    slips = dinner.slips.filter(slip => slip.id.ticket == number and slip.id.dish != plate.dish)
+    item = order.dishes[plate.dish].item
+    ColdPlate {
+      ticket: number,
+      item,
+      ready_at: plate.at,
+      sat,
+      causes: causes(order, slips[slips.size - sat..]),
+    }
+  })
+
+  Visit { wait: served_at - order.ordered_at, plates: order.plates.size, cold_plates }
+}
+
+// A dish begins in step with its table, and gets a tick ahead only when another dish slips. So a
+// plate that sat for n ticks is explained by the last n slips of the others. The chef made up for
+// any earlier ones by starting it later, or else it lost that time itself.
+fn causes(order: Ticket, slips: [Slip]) -> List<Cause> {
+  var found = List<Cause>()
+  for slip in slips {
+    item = order.dishes[slip.id.dish].item
+    if found.find_where(cause => cause.item == item and cause.holdup == slip.holdup)
+        is some(index) {
+      found[index].ticks += 1
+    } else {
+      found.push(Cause { item, holdup: slip.holdup, ticks: 1, from: slip.at })
+    }
+  }
+
+  found.sorted_by(cause => -cause.ticks)
+}
+
+pub data Review { visits: List<Visit> }
+
+// Covers the tables that have been served so far.
+pub fn Review.new(dinner: Service) -> Review {
+  var visits = List<Visit>()
+  for number in 0..dinner.rail.tickets.size {
+    if visit(dinner, number) is some(served) { visits.push(served) }
+  }
+
+  Review { visits }
+}
+
+pub fn Review.cold_plates(self) -> List<ColdPlate> {
+  @visits.flat_map(served => served.cold_plates)
+}
+
+// The tables' average, in tenths of a star. It's rounded down, so that 5.0 means a perfect night.
+pub fn Review.rating(self) -> Int {
+  require not @visits.is_empty()
+
+  @visits.sum(served => served.stars()) * 10 / @visits.size
+}

@@ -1,0 +1,70 @@
+import ./kitchens { Change, alone, changed_setup, rush }
+import ./night { Night }
+import ./setup { Limit, Setup }
+
+fn review_of(take dinner: Service) -> Review {
+  dinner.run_to_close()
+  Review.new(dinner)
+}
+
+fn stars_for(wait: Int, cold_count: Size) -> Int {
+  plate = ColdPlate { ticket: 0, item: :burger, ready_at: 0, sat: 13, causes: [] }
+  Visit { wait, plates: 4, cold_plates: List.filled(cold_count, plate) }.stars()
+}
+
+expect not is_cold(12) and is_cold(13)
+
+test "cold plates and long waits cost stars, down to one" {
+  expect [96, 97, 120, 121, 1000].map(wait => stars_for(wait, 0)) == [5, 4, 4, 3, 1]
+  expect [1, 2, 3].map(cold_count => stars_for(96, Size(cold_count))) == [3, 1, 1]
+}
+
+test "a table that's served promptly and all together gives five stars" {
+  result = review_of(rush(Setup.new(), [[:mussels, :ribeye]]))
+  expect result.cold_plates().is_empty() and result.rating() == 50
+}
+
+test "a plate that goes cold while a cook is in the walk-in is traced to that cook" {
+  result = review_of(rush(Setup { ..Setup.new(), limit: 2 }, List.filled(6, [
+    :risotto,
+    :ribeye,
+    :chicken,
+  ])))
+  expect result.cold_plates().any(
+    plate => plate.item != :risotto
+      and plate.causes[0].item == :risotto
+      and plate.causes[0].holdup == :cooling_off(:bo, :heat)
+  )
+}
+
+test "a plate that goes cold because one cook has too much to do is traced to that" {
+  result = review_of(rush(alone(:cruz), [[:mussels, :mussels, :calamari, :calamari]]))
+  expect result.cold_plates()[0].causes[0].holdup == :busy(:cruz)
+}
+
+test "every cold plate is traced to slips that came after it was started" (
+  changes: List<Change>,
+  limit: Limit,
+  evening: Night,
+) {
+  var dinner = Service.new(changed_setup(changes, limit), evening.orders())
+  dinner.run_to_close()
+  expect Review.new(dinner).visits.size == evening.day.tables
+
+  for number, order in dinner.rail.tickets {
+    last_at = order.plates[order.plates.size - 1].at
+    early = order.plates.filter(plate => last_at - plate.at > 12)
+    traced = (visit(dinner, number) else panic("it was served")).cold_plates
+    expect traced.size == early.size
+
+    for index, plate in early {
+      food = order.dishes[plate.dish]
+      found = traced[index].causes
+      expect traced[index].item == food.item
+      expect found.sum(cause => cause.ticks) == last_at - plate.at
+      for cause in found {
+        expect food.start < cause.from <= last_at and cause.ticks <= found[0].ticks
+      }
+    }
+  }
+}
