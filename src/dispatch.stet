@@ -52,11 +52,15 @@ fn Service.free_worker(self, id: DishId) -> Size? {
     .first()
 }
 
-// The oldest order goes first, and within it the dish that has the most work left. A job is handed
-// out only once it's needed. A cook who was tied to a later one could wait forever for a start that
-// keeps slipping because they're waiting.
+// Food that's already on a stove goes first, and then the dish that has the most work left,
+// whatever its table. So started orders compete, which is what the limit is for.
+//
+// A job is handed out only once it's needed. A cook who was tied to a later one could wait forever
+// for a start that keeps slipping because they're waiting.
 fn Service.hand_out_jobs(edit self) {
-  for id in @rail.unfinished().sorted_by(id => (id.ticket, -@rail.dish(id).left())) {
+  jobs = @rail.unfinished()
+    .sorted_by(id => (@rail.dish(id).stage() == :unstarted, -@rail.dish(id).left()))
+  for id in jobs {
     if @needed_in(@rail.dish(id)) <= 0 and @free_worker(id) is some(index) {
       @workers[index].take_job(id)
     }

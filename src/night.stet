@@ -3,16 +3,16 @@ import random
 import ./dish { Item }
 import ./station { pans_per_stove }
 
-// A tick is ten seconds of kitchen time. The doors open at six, and tables are seated until 7:30.
+// A tick is ten seconds of kitchen time. The doors open at six, and tables are seated until seven.
 pub const ticks_per_minute = 6
-const seating_ticks = 90 * ticks_per_minute
+const seating_ticks = 60 * ticks_per_minute
 
 pub table Day | title: Str  | tables: Int {
-  tuesday     | "Tuesday"   | 12
-  wednesday   | "Wednesday" | 14
-  thursday    | "Thursday"  | 16
-  friday      | "Friday"    | 18
-  saturday    | "Saturday"  | 20
+  tuesday     | "Tuesday"   | 9
+  wednesday   | "Wednesday" | 10
+  thursday    | "Thursday"  | 11
+  friday      | "Friday"    | 12
+  saturday    | "Saturday"  | 14
 }
 
 pub data Order { at: Int, items: List<Item> }

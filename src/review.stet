@@ -5,11 +5,11 @@ import ./service { Holdup, Service, Slip }
 import ./ticket { Ticket }
 
 // A plate that waits on the pass for longer than this is cold.
-pub const stays_hot = 2 * ticks_per_minute
+pub const stays_hot = 3 * ticks_per_minute
 
 // A table takes off a star once it has waited for longer than `patience`, and then another after
 // each `grumble_interval`.
-pub const patience = 16 * ticks_per_minute
+pub const patience = 25 * ticks_per_minute
 const grumble_interval = 4 * ticks_per_minute
 const stars_per_cold_plate = 2
 

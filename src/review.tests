@@ -8,15 +8,15 @@ fn review_of(take dinner: Service) -> Review {
 }
 
 fn stars_for(wait: Int, cold_count: Size) -> Int {
-  plate = ColdPlate { ticket: 0, item: :burger, ready_at: 0, sat: 13, causes: [] }
+  plate = ColdPlate { ticket: 0, item: :burger, ready_at: 0, sat: 19, causes: [] }
   Visit { wait, plates: 4, cold_plates: List.filled(cold_count, plate) }.stars()
 }
 
-expect not is_cold(12) and is_cold(13)
+expect not is_cold(18) and is_cold(19)
 
 test "cold plates and long waits cost stars, down to one" {
-  expect [96, 97, 120, 121, 1000].map(wait => stars_for(wait, 0)) == [5, 4, 4, 3, 1]
-  expect [1, 2, 3].map(cold_count => stars_for(96, Size(cold_count))) == [3, 1, 1]
+  expect [150, 151, 174, 175, 1000].map(wait => stars_for(wait, 0)) == [5, 4, 4, 3, 1]
+  expect [1, 2, 3].map(cold_count => stars_for(150, Size(cold_count))) == [3, 1, 1]
 }
 
 test "a table that's served promptly and all together gives five stars" {
@@ -53,7 +53,7 @@ test "every cold plate is traced to slips that came after it was started" (
 
   for number, order in dinner.rail.tickets {
     last_at = order.plates[order.plates.size - 1].at
-    early = order.plates.filter(plate => last_at - plate.at > 12)
+    early = order.plates.filter(plate => last_at - plate.at > 18)
     traced = (visit(dinner, number) else panic("it was served")).cold_plates
     expect traced.size == early.size
 

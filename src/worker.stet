@@ -8,9 +8,8 @@ pub const boiling_point = 1000
 // These are in points of temper. The walk-in, heat and elbows act once a tick.
 const walk_in_relief = 50
 const bearable_heat = 3
-const points_per_degree = 2
-const bump_points = 60
-const elbow_points = 15
+const bump_points = 40
+const elbow_points = 8
 
 // A cook who is `storming` is on the way to the walk-in, and one who is `cooling` is inside it.
 pub type Task = idle | dish(DishId) | storming | cooling
@@ -55,7 +54,7 @@ pub fn Worker.finish_job(edit self) {
 // Mild heat lets a temper settle, and anything more raises it.
 pub fn Worker.feel_heat(edit self, heat: Int) {
   if heat > bearable_heat {
-    @heat_temper += (heat - bearable_heat) * points_per_degree * @cook.heat_percent / 100
+    @heat_temper += (heat - bearable_heat) * @cook.heat_percent / 100
   } else {
     @calm_down(bearable_heat - heat)
   }
@@ -111,15 +110,15 @@ test "the same heat and the same bump wear different cooks down differently" {
   bo.feel_bump()
   ada.storm_off()
   bo.storm_off()
-  expect ada.temper() == 56 + 96 and ada.grievance == :collisions
-  expect bo.temper() == 112 + 42 and bo.grievance == :heat
+  expect ada.temper() == 28 + 64 and ada.grievance == :collisions
+  expect bo.temper() == 56 + 28 and bo.grievance == :heat
 }
 
 test "a temper settles away from the stoves, but never below calm" {
   var bo = Worker.new(:bo, floor.door)
   bo.feel_bump()
   bo.feel_heat(0)
-  expect bo.temper() == 39
+  expect bo.temper() == 25
   for _ in 0..20 { bo.feel_heat(0) }
   expect bo.temper() == 0
 }
