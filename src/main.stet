@@ -10,7 +10,11 @@ import ./app { App }
 import ./view
 
 // Organize a restaurant kitchen, and watch it get through dinner.
-data Options is cli.Cli {}
+data Options {
+  seed: u64?,  // get the same guests as another game that had this seed
+}
+
+Options is cli.Cli
 
 // How long the program has to finish after a signal such as SIGTERM.
 const time_to_stop = 5s
@@ -29,8 +33,8 @@ fn run_on_screen(edit app: App) -> ui.Ending {
 }
 
 fn main() -> u8 {
-  _ = cli.read<Options>("everything-hot") catch e { return cli.report(e) }
-  var app = App.new()
+  options = cli.read<Options>("everything-hot") catch e { return cli.report(e) }
+  var app = App.new(options.seed else u64(Random.below(1_000_000)))
   ending = run_on_screen(edit app) catch e {
     return io.report(1, "everything-hot: can't use the terminal: {e}")
   }

@@ -29,8 +29,10 @@ pub fn floor_color(tile: Tile, heat: Int) -> Color {
   :rgb(u8(shade + glow * 7), u8(shade + glow), u8(shade))
 }
 
-pub fn station_style(is_lit: Bool) -> Style {
-  Style { color: :numbered(231), background: :numbered(if is_lit { 166 } else { 241 }), bold: true }
+// Stations alternate between two shades, so that neighbors are likelier to stand apart.
+pub fn station_style(station: Station, is_lit: Bool) -> Style {
+  shades: [u8; 2] = if is_lit { [166, 130] } else { [242, 239] }
+  Style { color: :numbered(231), background: :numbered(shades[Int(station) % 2]), bold: true }
 }
 
 pub table arrow(direction: Direction) -> Str {

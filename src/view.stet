@@ -4,7 +4,9 @@ import extra/tui { Frame, Key }
 import ./app { App }
 import ./crew { Cook }
 import ./floor { Direction }
+import ./night
 import ./paint { screen_columns, screen_rows }
+import ./service_view
 import ./setup_view
 import ./station { Station }
 
@@ -20,7 +22,11 @@ pub fn show(edit app: App) {
       return
     }
 
-    handle_setup(edit app)
+    match app.phase {
+      :organizing => handle_setup(edit app)
+      :serving(_) => handle_service(edit app)
+    }
+
     ui.canvas((edit frame) => {
       frame.put_frame((columns - screen_columns) / 2, (rows - screen_rows) / 2, draw(app))
     })
@@ -29,8 +35,20 @@ pub fn show(edit app: App) {
 
 fn draw(app: App) -> Frame {
   var frame = Frame.new((screen_columns, screen_rows))
-  paint.title_bar(edit frame, "Before service")
-  setup_view.draw(edit frame, app.setup, app.selected)
+  day = app.tonight.day
+  match app.phase {
+    :organizing => {
+      paint.title_bar(edit frame, "{day.title} · {day.tables} tables booked")
+      setup_view.draw(edit frame, app.setup, app.selected)
+    }
+    :serving(dinner) => {
+      pace = if app.is_paused { "PAUSED" } else { app.speed.name }
+      served = "{dinner.served_count()}/{day.tables} served"
+      paint.title_bar(edit frame, "{pace} · {served} · {day.title} {night.clock_text(dinner.now)}")
+      service_view.draw(edit frame, dinner)
+    }
+  }
+
   frame
 }
 
@@ -60,4 +78,13 @@ fn handle_setup(edit app: App) {
   if is_typed('r') { app.setup.layout.turn(app.selected) }
   if is_typed('+') or is_typed('=') { app.setup.change_limit(1) }
   if is_typed('-') { app.setup.change_limit(-1) }
+  if ui.is_pressed(:enter) { app.open() }
+}
+
+fn handle_service(edit app: App) {
+  if not app.is_paused and ui.every("tick", app.speed.period) { app.tick() }
+  if is_typed(' ') { app.is_paused = not app.is_paused }
+  if is_typed('+') or is_typed('=') { app.change_speed(1) }
+  if is_typed('-') { app.change_speed(-1) }
+  if ui.is_pressed(:escape) { app.reorganize() }
 }

@@ -1,12 +1,17 @@
 // A Session runs the view with no terminal.
 
+import ./service
+
 const up = "\x1b[A"
 const down = "\x1b[B"
+const escape = "\x1b"
 const right = "\x1b[C"
 
 type Player { app: App, session: ui.Session }
 
-fn Player.new() -> Player { Player { app: App.new(), session: ui.Session.new((80, 24)) } }
+fn Player.new() -> Player {
+  Player { app: App.new(1), session: ui.Session.new((80, 24)) }
+}
 
 fn Player.screen(edit self) -> Text {
   frame = @session.render((edit provider) => with ui.View = edit provider { show(edit @app) })
@@ -17,6 +22,21 @@ fn Player.screen(edit self) -> Text {
 fn Player.press(edit self, keys: Str) -> Text {
   @session.send_keys(keys)
   @screen()
+}
+
+// Lets real time pass, a normal tick at a time.
+fn Player.watch(edit self, ticks: Int) -> Text {
+  for _ in 0..ticks {
+    @session.advance(250ms)
+    _ = @screen()
+  }
+
+  @screen()
+}
+
+fn Player.dinner(self) -> service.Service {
+  :serving(dinner) = @app.phase else panic("service isn't running")
+  dinner
 }
 
 test "keys pick, move and turn a station" {
@@ -52,4 +72,38 @@ test "a terminal that's too small gets a message, and q still quits" {
   expect player.screen().contains("needs 80 columns")
   _ = player.press("q")
   expect player.session.has_quit()
+}
+
+test "Enter opens the kitchen, unless it has a problem" {
+  var player = Player.new()
+  expect player.press("a\r").contains("can't open yet") and player.app.phase is :organizing
+  expect player.press("a\r").contains("0/9 served · Tuesday 6:00")
+}
+
+test "service runs by itself, and can be paused, slowed and abandoned" {
+  var player = Player.new()
+  _ = player.press("\r")
+  expect player.watch(12).contains("6:02")
+  _ = player.press(" ")
+  expect player.watch(12).contains("PAUSED") and player.dinner().now == 12
+  _ = player.press("-- ")
+  expect player.watch(12).contains("slow") and player.dinner().now == 17
+  expect player.press(escape).contains("WHO COOKS")
+}
+
+test "service waits while the terminal is too small to show it" {
+  var player = Player.new()
+  _ = player.press("\r")
+  player.session.resize((80, 10))
+  _ = player.screen()
+  _ = player.watch(12)
+  expect player.dinner().now == 0
+}
+
+test "a cook who's cooling off is drawn inside the walk-in" {
+  var player = Player.new()
+  _ = player.press("\r")
+  while player.dinner().workers[1].task != :cooling { player.app.tick() }
+  lines = player.screen().lines().map(line => Text(line))
+  expect lines[4].contains("Bo   >_<") and lines[19].contains("cooling off")
 }

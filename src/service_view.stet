@@ -1,0 +1,64 @@
+// The screen on which the player watches service.
+import extra/tui { Frame, Run }
+import ./floor_view
+import ./paint
+import ./service { Service }
+import ./worker { Worker, boiling_point }
+
+const temper_bar_columns = 10
+
+pub fn draw(edit frame: Frame, dinner: Service) {
+  floor_view.draw(edit frame, dinner)
+  for row, person in dinner.workers {
+    frame.put_row(1, paint.lower_row + row, crew_row(dinner, person))
+  }
+
+  paint.key_bar(edit frame, [
+    ("Space", "pause"),
+    ("+-", "speed"),
+    ("Esc", "reorganize"),
+    ("q", "quit"),
+  ])
+}
+
+fn crew_row(dinner: Service, person: Worker) -> List<Run> {
+  filled = min(person.temper(), boiling_point) * temper_bar_columns / boiling_point
+  mood = match filled {
+    _ if person.task == :cooling => paint.cold
+    0..=4 => paint.good
+    5..=7 => paint.warning
+    else => paint.bad
+  }
+
+  [
+    Run {
+      text: "{person.cook.title.pad_end(5)}{floor_view.face(person)} ",
+      style: paint.cook_style(person.cook),
+    },
+    Run { text: "■".repeat(filled), style: mood },
+    Run { text: "·".repeat(temper_bar_columns - filled), style: paint.faint },
+    Run {
+      text: " {activity(dinner, person)}",
+      style: if person.is_cooling_off() { mood } else { paint.plain },
+    },
+  ]
+}
+
+fn activity(dinner: Service, person: Worker) -> Text {
+  match person.task {
+    :idle => "waiting"
+    :storming => "storming off"
+    :cooling => "cooling off"
+    :dish(id) => {
+      food = dinner.rail.dish(id)
+      verb = match food.stage() {
+        :unstarted | :hauling => "fetching"
+        :prepping | :cooking => "prepping"
+        :plating => "plating"
+        :carrying | :ready => "carrying"
+      }
+
+      "{verb} {food.item.name}"
+    }
+  }
+}
