@@ -27,12 +27,8 @@ fn draw_station(edit frame: Frame, dinner: Service, station: Station, is_lit: Bo
     lines.append(["o%8&o", "&8o%8"])
   }
 
-  room_view.fill(
-    edit frame,
-    dinner.setup.layout.placement(station).tile,
-    lines,
-    room_view.station_style(station, is_lit),
-  )
+  tile = dinner.setup.layout.placement(station).tile
+  room_view.fill(edit frame, tile, lines, room_view.station_style(tile, is_lit))
 }
 
 fn pan_text(dinner: Service, id: DishId) -> Text {

@@ -15,6 +15,7 @@ pub const strong = Style { bold: true }
 pub const faint = Style { color: :numbered(244) }
 pub const good = Style { color: :numbered(114) }
 pub const warning = Style { color: :numbered(221) }
+pub const hot = Style { color: :numbered(209) }
 pub const bad = Style { color: :numbered(203), bold: true }
 pub const cold = Style { color: :numbered(117), bold: true }
 

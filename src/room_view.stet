@@ -29,10 +29,10 @@ pub fn floor_color(tile: Tile, heat: Int) -> Color {
   :rgb(u8(shade + glow * 7), u8(shade + glow), u8(shade))
 }
 
-// Stations alternate between two shades, so that neighbors are likelier to stand apart.
-pub fn station_style(station: Station, is_lit: Bool) -> Style {
+// Stations alternate between two shades, so that neighbors stand apart.
+pub fn station_style(tile: Tile, is_lit: Bool) -> Style {
   shades: [u8; 2] = if is_lit { [166, 130] } else { [242, 239] }
-  Style { color: :numbered(231), background: :numbered(shades[Int(station) % 2]), bold: true }
+  Style { color: :numbered(231), background: :numbered(shades[(tile.x + tile.y) % 2]), bold: true }
 }
 
 pub table arrow(direction: Direction) -> Str {

@@ -13,6 +13,9 @@ import ./station { Station, pans_per_stove, stoves }
 import ./ticket { is_planned }
 import ./worker { Grievance, Worker }
 
+// A cook set off for the walk-in.
+pub data Trip { at: Int, cook: Cook, grievance: Grievance }
+
 pub type Service {
   pub readonly setup: Setup,
   routes: Routes,
@@ -21,6 +24,7 @@ pub type Service {
   pub readonly workers: List<Worker>,
   pub readonly now: Int = 0,
   pub readonly slips: List<Slip> = [],
+  pub readonly trips: List<Trip> = [],
 }
 
 // Fails if the kitchen can't open. A cook who has no station gets the night off.

@@ -1,14 +1,20 @@
 // The screen on which the player watches service.
-import extra/tui { Frame, Run }
+import extra/tui { Frame, Run, Style }
+import ./commentary { Tone }
 import ./floor_view
+import ./night { clock_text }
 import ./paint
+import ./rail_view
 import ./service { Service }
 import ./worker { Worker, boiling_point }
 
 const temper_bar_columns = 10
+const remark_rows = 4
 
 pub fn draw(edit frame: Frame, dinner: Service) {
   floor_view.draw(edit frame, dinner)
+  rail_view.draw(edit frame, dinner)
+  draw_remarks(edit frame, dinner)
   for row, person in dinner.workers {
     frame.put_row(1, paint.lower_row + row, crew_row(dinner, person))
   }
@@ -19,6 +25,24 @@ pub fn draw(edit frame: Frame, dinner: Service) {
     ("Esc", "reorganize"),
     ("q", "quit"),
   ])
+}
+
+table tone_style(tone: Tone) -> Style {
+  :routine => paint.plain
+  :good    => paint.good
+  :warning => paint.warning
+  :bad     => paint.bad
+  :cold    => paint.cold
+}
+
+// A blank row keeps these apart from the orders above them.
+fn draw_remarks(edit frame: Frame, dinner: Service) {
+  for row, remark in commentary.remarks(dinner).last_items(remark_rows) {
+    frame.put_row(paint.side_column, paint.lower_row + row, [
+      Run { text: "{clock_text(remark.at)} ", style: paint.faint },
+      Run { text: remark.text, style: tone_style(remark.tone) },
+    ])
+  }
 }
 
 fn crew_row(dinner: Service, person: Worker) -> List<Run> {

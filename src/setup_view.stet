@@ -54,7 +54,7 @@ fn draw_plan(edit frame: Frame, setup: Setup, selected: Station) {
     placement = setup.layout.placement(station)
     initials = setup.cooks_at(station).map(cook => cook.title[..1]).join("")
     lines = [station.title, "{index + 1} {room_view.arrow(placement.facing)}", initials]
-    style = Style { ..room_view.station_style(station, false), reverse: station == selected }
+    style = Style { ..room_view.station_style(placement.tile, false), reverse: station == selected }
     room_view.fill(edit frame, placement.tile, lines, style)
   }
 }

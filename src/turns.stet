@@ -83,6 +83,11 @@ fn Service.wear_down(edit self) {
     has_full_hands = @workers[index].task is :dish(id) and @rail.dish(id).is_in_hand()
     if @workers[index].temper() >= worker.boiling_point and not has_full_hands {
       @workers[index].storm_off()
+      @trips.push(Trip {
+        at: @now,
+        cook: @workers[index].cook,
+        grievance: @workers[index].grievance,
+      })
     }
   }
 }

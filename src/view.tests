@@ -1,6 +1,7 @@
 // A Session runs the view with no terminal.
 
 import ./service
+import ./kitchens
 
 const up = "\x1b[A"
 const down = "\x1b[B"
@@ -106,4 +107,29 @@ test "a cook who's cooling off is drawn inside the walk-in" {
   while player.dinner().workers[1].task != :cooling { player.app.tick() }
   lines = player.screen().lines().map(line => Text(line))
   expect lines[4].contains("Bo   >_<") and lines[19].contains("cooling off")
+}
+
+test "the rail shows when each dish begins, and what's holding a table up" {
+  var player = Player.new()
+  player.app.phase = :serving(kitchens.rush(player.app.setup, [[:ribeye, :mussels]]))
+  screen = player.screen()
+  expect screen.contains("Ribeye        ────────────│fire!")
+  expect screen.contains("Mussels               ────│in 6m40")
+
+  // Ada runs into Dot on her way to the shelf, so the mussels are put back too.
+  later = player.watch(1)
+  expect later.contains("Ada bumped Dot") and later.contains("│in 6m40")
+}
+
+test "with ten orders started, each still has its heading" {
+  var player = Player.new()
+  player.app.setup.limit = 10
+  player.app.phase = :serving(kitchens.rush(player.app.setup, List.filled(12, [
+    :ribeye,
+    :mussels,
+    :gratin,
+    :salmon,
+  ])))
+  screen = player.screen()
+  expect screen.contains("10/10 started, 2 waiting") and screen.count(" due ") == 10
 }
