@@ -1,5 +1,6 @@
 // What the guests thought of the night, and why each cold plate was cold.
 import ./dish { Item }
+import ./floor { Tile }
 import ./night { ticks_per_minute }
 import ./service { Holdup, Service, Slip }
 import ./ticket { Ticket }
@@ -69,16 +70,16 @@ fn causes(order: Ticket, slips: [Slip]) -> List<Cause> {
   found.sorted_by(cause => -cause.ticks)
 }
 
-pub data Review { visits: List<Visit> }
+pub data Review { visits: List<Visit>, trips: Size, collisions: List<Tile> }
 
-// Covers the tables that have been served so far.
 pub fn Review.new(dinner: Service) -> Review {
-  var visits = List<Visit>()
-  for number in 0..dinner.rail.tickets.size {
-    if visit(dinner, number) is some(served) { visits.push(served) }
-  }
+  require dinner.is_over()
 
-  Review { visits }
+  visits = List.filled_by(
+    dinner.orders.size,
+    number => visit(dinner, number) else panic("every table was served"),
+  )
+  Review { visits, trips: dinner.trips.size, collisions: dinner.collisions }
 }
 
 pub fn Review.cold_plates(self) -> List<ColdPlate> {

@@ -25,6 +25,8 @@ pub type Service {
   pub readonly now: Int = 0,
   pub readonly slips: List<Slip> = [],
   pub readonly trips: List<Trip> = [],
+  // Where each collision happened.
+  pub readonly collisions: List<Tile> = [],
 }
 
 // Fails if the kitchen can't open. A cook who has no station gets the night off.

@@ -22,6 +22,7 @@ pub fn draw(edit frame: Frame, dinner: Service) {
   paint.key_bar(edit frame, [
     ("Space", "pause"),
     ("+-", "speed"),
+    ("s", "skip to the review"),
     ("Esc", "reorganize"),
     ("q", "quit"),
   ])

@@ -58,6 +58,7 @@ fn Service.push_toward(edit self, index: Size, to: Place) {
   if @workers[index].blocked_by is none and @workers_at(tile).first() is some(other) {
     @workers[index].run_into(@workers[other].cook)
     @workers[other].feel_bump()
+    @collisions.push(tile)
   } else {
     @workers[index].step_to(tile)
   }

@@ -6,6 +6,7 @@ import ./crew { Cook }
 import ./floor { Direction }
 import ./night
 import ./paint { screen_columns, screen_rows }
+import ./review_view
 import ./service_view
 import ./setup_view
 import ./station { Station }
@@ -25,6 +26,7 @@ pub fn show(edit app: App) {
     match app.phase {
       :organizing => handle_setup(edit app)
       :serving(_) => handle_service(edit app)
+      :reviewing(_) => handle_review(edit app)
     }
 
     ui.canvas((edit frame) => {
@@ -46,6 +48,15 @@ fn draw(app: App) -> Frame {
       served = "{dinner.served_count()}/{day.tables} served"
       paint.title_bar(edit frame, "{pace} · {served} · {day.title} {night.clock_text(dinner.now)}")
       service_view.draw(edit frame, dinner)
+    }
+    :reviewing(report) => {
+      paint.title_bar(edit frame, "{day.title}'s review · seed {app.tonight.seed}")
+      review_view.draw(
+        edit frame,
+        report,
+        app.selected_plate,
+        app.last_try.map(before => before.rating()),
+      )
     }
   }
 
@@ -86,5 +97,13 @@ fn handle_service(edit app: App) {
   if is_typed(' ') { app.is_paused = not app.is_paused }
   if is_typed('+') or is_typed('=') { app.change_speed(1) }
   if is_typed('-') { app.change_speed(-1) }
+  if is_typed('s') { app.skip_to_review() }
   if ui.is_pressed(:escape) { app.reorganize() }
+}
+
+fn handle_review(edit app: App) {
+  if ui.is_pressed(:up) { app.select_plate(-1) }
+  if ui.is_pressed(:down) { app.select_plate(1) }
+  if is_typed('r') or ui.is_pressed(:escape) { app.reorganize() }
+  if is_typed('n') { app.next_night() }
 }

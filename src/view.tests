@@ -2,6 +2,7 @@
 
 import ./service
 import ./kitchens
+import ./wording
 
 const up = "\x1b[A"
 const down = "\x1b[B"
@@ -132,4 +133,49 @@ test "with ten orders started, each still has its heading" {
   ])))
   screen = player.screen()
   expect screen.contains("10/10 started, 2 waiting") and screen.count(" due ") == 10
+}
+
+test "watching a night to its end gives the same review as skipping it" {
+  var watcher = Player.new(), skipper = Player.new()
+  _ = watcher.press("\r")
+  while watcher.app.phase is :serving(_) { _ = watcher.watch(1) }
+  expect watcher.screen().contains("Tuesday's review") and watcher.screen() == skipper.press("\rs")
+}
+
+test "the arrows reach every cold plate, and each shows its own holdup" {
+  var player = Player.new()
+  _ = player.press("\rs{up}")
+  :reviewing(report) = player.app.phase else panic("the night is over")
+  plates = report.cold_plates()
+  expect plates.size > 7
+
+  for index, plate in plates {
+    screen = player.screen()
+    expect screen.contains("T{plate.ticket + 1}'s {plate.item.name} was up at")
+    row = screen.lines().first_where(line => line.starts_with(">")) else panic("none is selected")
+    expect row.contains(wording.full(plate.causes[0].holdup, plate.causes[0].item))
+    expect screen.contains("{index + 1}/{plates.size}")
+    _ = player.press(down)
+  }
+
+  expect player.app.selected_plate == plates.size - 1
+}
+
+test "a night can be tried again for comparison, or left for the next in the same kitchen" {
+  var player = Player.new()
+  expect not player.press("\rs").contains("Last try")
+  expect player.press("r---\rs").contains("Last try")
+  screen = player.press("n")
+  expect screen.contains("Wednesday · 10 tables") and screen.contains("- 2 +")
+  expect not player.press("\rs").contains("Last try")
+}
+
+test "no run of keys breaks the game" (choices: List<u8>) {
+  var player = Player.new()
+  _ = player.screen()
+  for choice in choices.first_items(60) {
+    events = player.session.active_events()
+    player.session.send_event(events[choice % events.size])
+    expect player.watch(1).contains("EVERYTHING HOT AT ONCE")
+  }
 }
