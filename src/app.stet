@@ -22,6 +22,7 @@ pub data App {
   selected: Station = :grill,
   speed: Speed = :normal,
   is_paused: Bool = false,
+  shows_help: Bool = false,
   selected_plate: Size = 0,
   // The review of the last finished try at tonight's orders.
   last_try: Review? = none,

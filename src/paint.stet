@@ -42,8 +42,8 @@ pub fn title_bar(edit frame: Frame, status: Str) {
 pub fn key_bar(edit frame: Frame, keys: [(Str, Str)]) {
   var runs = List<Run>()
   for (key, action) in keys {
-    runs.push(Run { text: " {key}", style: strong })
-    runs.push(Run { text: " {action} ", style: faint })
+    runs.push(Run { text: "{if runs.is_empty() { " " } else { "  " }}{key}", style: strong })
+    runs.push(Run { text: " {action}", style: faint })
   }
 
   frame.put_row(0, screen_rows - 1, runs)

@@ -36,6 +36,7 @@ pub fn draw(edit frame: Frame, report: Review, selected: Size, previous: Int?) {
     ("↑↓", "cold plates"),
     ("r", "redo this night"),
     ("n", "next night"),
+    ("?", "help"),
     ("q", "quit"),
   ])
 }

@@ -24,6 +24,7 @@ pub fn draw(edit frame: Frame, dinner: Service) {
     ("+-", "speed"),
     ("s", "skip to the review"),
     ("Esc", "reorganize"),
+    ("?", "help"),
     ("q", "quit"),
   ])
 }

@@ -2,13 +2,17 @@
 import extra/tui { Frame, Run, Style }
 import ./crew { Cook }
 import ./paint { side_column }
+import ./review { Review }
 import ./room_view
 import ./setup { Problem, Setup }
 import ./station { Station, stoves }
 import ./floor
+import ./wording
 
-pub fn draw(edit frame: Frame, setup: Setup, selected: Station) {
+pub fn draw(edit frame: Frame, setup: Setup, selected: Station, last_try: Review?) {
   draw_plan(edit frame, setup, selected)
+  if last_try is some(report) { draw_collisions(edit frame, setup, report) }
+  draw_notes(edit frame, last_try)
   draw_roster(edit frame, setup, selected)
   draw_crew(edit frame)
 
@@ -23,6 +27,7 @@ pub fn draw(edit frame: Frame, setup: Setup, selected: Station) {
     ("a-d", "assign"),
     ("+-", "limit"),
     ("Enter", "open"),
+    ("?", "help"),
     ("q", "quit"),
   ])
 }
@@ -57,6 +62,48 @@ fn draw_plan(edit frame: Frame, setup: Setup, selected: Station) {
     style = Style { ..room_view.station_style(placement.tile, false), reverse: station == selected }
     room_view.fill(edit frame, placement.tile, lines, style)
   }
+}
+
+fn draw_collisions(edit frame: Frame, setup: Setup, report: Review) {
+  for tile in floor.tiles.filter(
+    tile => setup.layout.is_floor(tile) and report.collisions.has(tile)
+  ) {
+    background = room_view.floor_color(tile, setup.layout.heat(tile, stoves))
+    count = report.collisions.count(place => place == tile)
+    room_view.put(edit frame, tile, 2, paint.centered("×{count}", room_view.tile_columns), Style {
+      ..paint.warning,
+      background,
+    })
+  }
+}
+
+fn draw_notes(edit frame: Frame, last_try: Review?) {
+  frame.put(side_column, 13, " 5°   heat, with every stove lit", paint.faint)
+  frame.put(side_column, 14, "[5°]  where a station's cook stands", paint.faint)
+  if last_try is not none {
+    frame.put(side_column, 15, " ×5   collisions on your last try", paint.faint)
+  }
+
+  width = paint.screen_columns - side_column - 1
+  _ = paint.paragraph(
+    edit frame,
+    side_column,
+    paint.lower_row,
+    width,
+    suggestion(last_try),
+    paint.warning,
+  )
+}
+
+// After a try, this is the advice for the holdup that made the most plates cold.
+fn suggestion(last_try: Review?) -> Text {
+  report = last_try
+    else return "Get each table's plates up together, so that none goes cold. Press Enter to see how this kitchen copes, or ? for the rules."
+  tips =
+    report.cold_plates().map(plate => wording.advice(plate.causes[0].holdup, plate.causes[0].item))
+  commonest = tips.max_by(tip => tips.count(other => other == tip))
+    else return "Nothing went cold on your last try."
+  "From the review: {commonest}"
 }
 
 fn draw_roster(edit frame: Frame, setup: Setup, selected: Station) {

@@ -4,6 +4,7 @@ import extra/tui { Frame, Key }
 import ./app { App }
 import ./crew { Cook }
 import ./floor { Direction }
+import ./help_view
 import ./night
 import ./paint { screen_columns, screen_rows }
 import ./review_view
@@ -23,7 +24,9 @@ pub fn show(edit app: App) {
       return
     }
 
+    if is_typed('?') { app.shows_help = not app.shows_help }
     match app.phase {
+      _ if app.shows_help => if ui.is_pressed(:escape) { app.shows_help = false }
       :organizing => handle_setup(edit app)
       :serving(_) => handle_service(edit app)
       :reviewing(_) => handle_review(edit app)
@@ -39,9 +42,13 @@ fn draw(app: App) -> Frame {
   var frame = Frame.new((screen_columns, screen_rows))
   day = app.tonight.day
   match app.phase {
+    _ if app.shows_help => {
+      paint.title_bar(edit frame, "How to play")
+      help_view.draw(edit frame)
+    }
     :organizing => {
       paint.title_bar(edit frame, "{day.title} · {day.tables} tables booked")
-      setup_view.draw(edit frame, app.setup, app.selected)
+      setup_view.draw(edit frame, app.setup, app.selected, app.last_try)
     }
     :serving(dinner) => {
       pace = if app.is_paused { "PAUSED" } else { app.speed.name }

@@ -179,3 +179,17 @@ test "no run of keys breaks the game" (choices: List<u8>) {
     expect player.watch(1).contains("EVERYTHING HOT AT ONCE")
   }
 }
+
+test "? shows the rules, and service waits until they're closed" {
+  var player = Player.new()
+  _ = player.press("\r?")
+  expect player.watch(12).contains("read the review.") and player.dinner().now == 0
+  expect player.press(escape).contains("ORDERS 1/5")
+}
+
+test "after a try, the plan shows its collisions and the review's advice" {
+  var player = Player.new()
+  expect not player.screen().contains("×")
+  screen = player.press("\rsr")
+  expect screen.count("×") > 1 and screen.contains("From the review:") and screen.contains("q quit")
+}

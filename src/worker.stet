@@ -7,7 +7,7 @@ pub const boiling_point = 1000
 
 // These are in points of temper. The walk-in, heat and elbows act once a tick.
 const walk_in_relief = 50
-const bearable_heat = 3
+pub const bearable_heat = 3
 const bump_points = 40
 const elbow_points = 8
 

@@ -1,0 +1,42 @@
+// The rules of the game, on one screen.
+import extra/tui { Frame }
+import ./night { ticks_per_minute }
+import ./paint
+import ./review
+import ./worker
+
+const heading_columns = 14
+
+pub fn draw(edit frame: Frame) {
+  sections: List<(Text, Text)> = [
+    (
+      "The goal",
+      "A table is served once all of its dishes are up. A plate that waits for over {review.stays_hot / ticks_per_minute} minutes goes cold, and costs two stars. A table that waits for over {review.patience / ticks_per_minute} minutes takes stars off too.",
+    ),
+    (
+      "The chef",
+      "Starts each table's slowest dish first, and times the others to finish with it. When it slips, the unstarted dishes are held back, but what's already on a stove can't be.",
+    ),
+    (
+      "A dish",
+      "A cook fetches it from the shelf and preps it in one of a stove's two pans. It cooks by itself, and then needs a cook to plate it and carry it to the pass. Idle cooks wait at their first station.",
+    ),
+    (
+      "Tempers",
+      "Collisions raise them, and so does a tile that's hotter than {worker.bearable_heat}°. A cook who boils over goes to the walk-in, and does no work until they're calm.",
+    ),
+    (
+      "You",
+      "Place the stations, assign the cooks, and limit how many orders are started at once. Then open, and read the review.",
+    ),
+  ]
+
+  var row = 2
+  for (heading, text) in sections {
+    frame.put(2, row, heading, paint.warning)
+    width = paint.screen_columns - heading_columns - 2
+    row = paint.paragraph(edit frame, heading_columns, row, width, text, paint.plain) + 1
+  }
+
+  paint.key_bar(edit frame, [("Esc", "back"), ("q", "quit")])
+}
