@@ -97,7 +97,7 @@ fn draw_tables(edit frame: Frame, report: Review) {
 }
 
 fn draw_list(edit frame: Frame, plates: [ColdPlate], selected: Size) {
-  frame.put(1, list_row - 1, "COLD PLATE       SAT     WAITING FOR  BECAUSE", strong)
+  frame.put(1, list_row - 1, "COLD PLATE       SAT     HELD UP BY   BECAUSE", strong)
   frame.put(72, list_row - 1, "{selected + 1}/{plates.size}".pad_start(7), faint)
 
   first = selected - selected % list_rows
@@ -120,7 +120,8 @@ fn draw_trace(edit frame: Frame, plate: ColdPlate) {
   // If the causes don't all fit, the last row adds up the rest.
   shown = if plate.causes.size > trace_rows { trace_rows - 1 } else { plate.causes.size }
   for offset, cause in plate.causes[..shown] {
-    why = "the {cause.item.name} slipped, as {wording.full(cause.holdup, cause.item)}"
+    other = if cause.item == plate.item { "other " } else { "" }
+    why = "{other}{cause.item.name} slipped: {wording.full(cause.holdup, cause.item)}"
     frame.put_row(1, trace_row + 1 + offset, [
       Run { text: "{span_text(cause.ticks).pad_start(6)}  {why}" },
       Run { text: " ({clock_text(cause.from)})", style: faint },

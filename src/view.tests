@@ -193,3 +193,9 @@ test "after a try, the plan shows its collisions and the review's advice" {
   screen = player.press("\rsr")
   expect screen.count("×") > 1 and screen.contains("From the review:") and screen.contains("q quit")
 }
+
+test "the review tells a cold plate from its twin on the same ticket" {
+  var player = Player.new()
+  player.app.phase = :serving(kitchens.rush(kitchens.alone(:ada), [[:mussels, :mussels, :mussels]]))
+  expect player.press("s").contains("other mussels slipped: no pan was free at the pots")
+}
