@@ -1,4 +1,5 @@
 // Kitchens and services that several test files share.
+import random
 import ./crew { Cook }
 import ./dish { Item }
 import ./floor { Direction }
@@ -24,6 +25,20 @@ pub fn changed_setup(changes: [Change], limit: Limit) -> Setup {
   }
 
   current
+}
+
+// Generated lists of changes tend to be short. This gets far from the starting kitchen.
+pub fn scrambled(seed: Int) -> Setup {
+  var rng = random.new(u64(seed)), changes = List<Change>()
+  for _ in 0..100 {
+    station = Station.all[rng.below(Station.all.size)]
+    changes.push(:move(station, Direction.all[rng.below(4)]))
+    changes.push(
+      if rng.chance(0.5) { :turn(station) } else { :toggle(Cook.all[rng.below(4)], station) }
+    )
+  }
+
+  changed_setup(changes, rng.between(1, 10))
 }
 
 pub fn alone(cook: Cook) -> Setup {

@@ -36,3 +36,11 @@ test "it says so if there's no terminal" {
   Terminal.attached = false
   expect main() == 1 and Log.lines.any(line => line.contains("can't use the terminal"))
 }
+
+test "--seed chooses the guests" {
+  run_as_written()
+  Env.arguments = ["--seed", "42"]
+  Stdin.after(1s, "\rs")
+  Stdin.after(2s, "q")
+  expect main() == 0 and Stdout.out.contains("seed 42")
+}

@@ -1,4 +1,4 @@
-import ./kitchens { Change, alone, changed_setup, rush }
+import ./kitchens { Change, alone, changed_setup, rush, scrambled }
 import ./night { Night }
 import ./floor
 
@@ -176,13 +176,8 @@ test "each slip is put down to what caused it" {
   expect ticks_lost(rush(Setup.new(), [[:ribeye]]), 0, :collision(:ada, :dot)) > 0
 }
 
-test "in any kitchen, every table gets what it ordered" (
-  changes: List<Change>,
-  limit: setup.Limit,
-  evening: Night,
-) {
-  set_time_limit(120s)
-  var service = Service.new(changed_setup(changes, limit), evening.orders())
+fn check_night(kitchen: Setup, evening: Night) {
+  var service = Service.new(kitchen, evening.orders())
   while not service.is_over() {
     before = service
     service.tick()
@@ -197,4 +192,27 @@ test "in any kitchen, every table gets what it ordered" (
       == order.items.map(item => Int(item)).sorted()
     expect served.status == :served(served.plates[served.plates.size - 1].at)
   }
+}
+
+test "in any kitchen, every table gets what it ordered" (
+  changes: List<Change>,
+  limit: setup.Limit,
+  evening: Night,
+) {
+  set_time_limit(120s)
+  check_night(changed_setup(changes, limit), evening)
+}
+
+test "so it does on a Saturday in a scrambled kitchen" {
+  set_time_limit(120s)
+  for seed in 0..40 {
+    check_night(scrambled(seed), Night { seed: u64(seed), day: :saturday })
+  }
+}
+
+test "so it does when one cook has every station" {
+  check_night(
+    Setup { ..alone(each(Cook.all)), limit: each(1, 10) },
+    Night { seed: 1, day: :saturday },
+  )
 }

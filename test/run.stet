@@ -1,6 +1,4 @@
 // Types into the built program, PROGRAM, on a terminal of its own, and checks what it draws.
-//
-// Keep this to starting, a key or two and quitting. Test whole screens with a ui.Session.
 import exec
 import net
 import settings
@@ -25,13 +23,25 @@ fn main() {
     input_permit: exec.any_input(),
   }
 
-  // To pass arguments, write "{program} ARG" in place of `program`.
   :started(child) = exec.start(program, options) else panic("it didn't start")
   terminal = Exec.stream(child, :input) else panic("it has no terminal")
   var screen = tui.Pane.new(80, 24, 0)
   wait_for(terminal, edit screen, "- 5 +")
   terminal.add("+".bytes)
   wait_for(terminal, edit screen, "- 6 +")
+
+  // The first minute has to pass on the real clock.
+  terminal.add("\r".bytes)
+  wait_for(terminal, edit screen, "Tuesday 6:01")
+  terminal.add("s".bytes)
+  wait_for(terminal, edit screen, "Tuesday's review")
+
+  // This is about the longest that a night gets: Saturday, one order at a time, and only Ada at
+  // work.
+  terminal.add("n\rsn\rsn\rsn-----2ab3ad4ac5ac".bytes)
+  wait_for(terminal, edit screen, "Saturday · 14 tables")
+  terminal.add("\rs".bytes)
+  wait_for(terminal, edit screen, "Saturday's review")
   terminal.add("q".bytes)
 
   // Read to the end, since it can't end while the terminal's buffer is full.
