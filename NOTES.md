@@ -16,3 +16,25 @@
 4. No more orders are started at once than the limit that I set.
 5. The review traces every cold plate to something that really held its table up.
 6. If the kitchen is allowed to open, the night ends with every table served.
+
+## Other rules
+- A night has 9 tables on Tuesday, rising to 14 on Saturday, seated from six to seven. Then a new week
+  begins with other guests. You can go on whatever your rating, and nothing is saved.
+- A table has two to four guests, never needs more than a stove's two pans, and never walks out.
+- A plate is cold after more than 3 minutes on the pass. It's still served, and never remade.
+- A table gives 5 stars, less 2 for each cold plate, and less 1 for each 4 minutes or part of that
+  beyond a 25-minute wait, down to 1. The night's rating is the average, rounded down to a tenth.
+- The limit is from 1 to 10, which is the number of pans. Waiting orders are started oldest first.
+- The kitchen can't open until every stove has a cook, and there's a way from the walk-in to the pass
+  and to the front of every station. No station can stand at the walk-in's door or the pass.
+- A cook can cover any number of stoves, and one who covers none has the night off. A cook who
+  doesn't know a stove preps and plates there at half speed, and is only used if nobody who knows it
+  is free.
+- Cooks see to food that's on a stove before they start more, and start the longest dish first.
+- The chef plans as if nothing will go wrong, so waiting for a pan or a cook shows up as a slip.
+- A collision costs the walker a tick and annoys both cooks. They then squeeze onto one tile, which
+  annoys them for as long as they share it. Idle cooks wait for the way to clear.
+- A stove gives off heat only while it has food on it.
+- A cook who boils over finishes carrying what they hold, drops any other job, and stays in the
+  walk-in until they're completely calm. It has room for everyone.
+- Service waits while the help is open, or the terminal is too small.
