@@ -15,4 +15,5 @@ test "a quiet night has only the order and the verdict" {
 test "on a rough night, the chef holds dishes back and cooks boil over" {
   lines = said(List.filled(6, [:risotto, :ribeye, :mussels]))
   expect lines.has("Chef: Hold T2's mussels!") and lines.has("Bo: I'm roasting! Walk-in!")
+  expect lines.has("Ada: Out of my way! Walk-in!")
 }

@@ -37,6 +37,12 @@ test "a plate that goes cold while a cook is in the walk-in is traced to that co
   )
 }
 
+test "if collisions sent that cook to the walk-in, the review doesn't blame the heat" {
+  result = review_of(rush(Setup.new(), List.filled(6, [:ribeye, :mussels])))
+  expect result.cold_plates().map(plate => plate.causes[0].holdup)
+    == [:cooling_off(:ada, :collisions)]
+}
+
 test "a plate that goes cold because one cook has too much to do is traced to that" {
   result = review_of(rush(alone(:cruz), [[:mussels, :mussels, :calamari, :calamari]]))
   expect result.cold_plates()[0].causes[0].holdup == :busy(:cruz)

@@ -133,8 +133,9 @@ fn check_slips(before: Service, after: Service) {
     expect after.rail.dish(slip.id).done == food.done
     expect before.now + food.left() == before.rail.tickets[slip.id.ticket].due
     match slip.holdup {
-      :cooling_off(cook, _) => {
+      :cooling_off(cook, grievance) => {
         expect before.setup.covers(cook, food.item.stove) and before.worker(cook).is_cooling_off()
+        expect before.trips.last_where(trip => trip.cook == cook)?.grievance == grievance
       }
       :collision(cook, other) => {
         expect cook != other and before.setup.covers(cook, food.item.stove)

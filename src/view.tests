@@ -1,5 +1,6 @@
 // A Session runs the view with no terminal.
 
+import ./dish
 import ./service
 import ./kitchens
 import ./wording
@@ -198,4 +199,13 @@ test "the review tells a cold plate from its twin on the same ticket" {
   var player = Player.new()
   player.app.phase = :serving(kitchens.rush(kitchens.alone(:ada), [[:mussels, :mussels, :mussels]]))
   expect player.press("s").contains("other mussels slipped: no pan was free at the pots")
+}
+
+test "the review says what sent each cook to the walk-in" {
+  var player = Player.new()
+  tables: List<List<dish.Item>> = List.filled(6, [:burger, :salmon, :mussels])
+  player.app.phase = :serving(kitchens.rush(player.app.setup, tables))
+  screen = player.press("s")
+  expect screen.contains("Burger       Ada was cooling off from collisions")
+  expect screen.contains("Salmon       Bo was cooling off from the heat")
 }
