@@ -21,6 +21,18 @@ fn Service.neglected(self) -> Map<DishId, Holdup> {
 }
 
 fn Service.why_neglected(self, food: Dish) -> Holdup {
+  claim match result {
+    :no_pan => food.done == 0 and @pans(food.item.stove).size >= pans_per_stove
+    :cooling_off(cook, grievance) => @setup.covers(cook, food.item.stove)
+      and any absent in @workers {
+        absent.cook == cook and absent.is_cooling_off() and absent.grievance == grievance
+      }
+    :busy(cook) => @setup.covers(cook, food.item.stove) and every other in @workers {
+      if @setup.covers(other.cook, food.item.stove) { not other.is_cooling_off() }
+    }
+    :collision(_, _) | :unfamiliar(_) | :walking(_) => false
+  }
+
   staff = @workers.filter(other => @setup.covers(other.cook, food.item.stove))
 
   // If the whole station is in the walk-in, a free pan wouldn't have helped.

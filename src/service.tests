@@ -90,7 +90,10 @@ test "a station stops while its only cook is away, and goes on if it has another
 // Compares two ticks by what a player could see.
 fn check_tick(before: Service, after: Service) {
   expect after.rail.open_count() <= after.setup.limit
-  for stove in stoves { expect after.pans(stove).size <= pans_per_stove }
+  for stove in stoves {
+    expect after.pans(stove).size == after.pans_taken(stove) <= pans_per_stove
+  }
+
   for index, moved in after.workers {
     from = before.workers[index].tile
     expect after.setup.layout.is_floor(moved.tile)
@@ -119,8 +122,34 @@ fn check_tick(before: Service, after: Service) {
   }
 }
 
+// The kitchen at the start of its next tick, when the jobs are out and nobody has moved.
+fn with_jobs(take service: Service) -> Service {
+  service.hand_out_jobs()
+  service
+}
+
+// Counts from the tickets, since the code under test relies on `pans`.
+fn Service.pans_taken(self, stove: Station) -> Int {
+  var taken = 0
+  for number, order in @rail.tickets {
+    for index, food in order.dishes {
+      if food.item.stove != stove or food.stage() is :carrying | :ready { continue }
+      id = DishId { ticket: number, dish: index }
+      if food.done > 0 or @workers.any(other => other.task == :dish(id)) { taken += 1 }
+    }
+  }
+
+  taken
+}
+
+// A stove's first cook is the first who knows it, or else the first of all.
+fn first_cook(kitchen: Setup, stove: Station) -> Cook? {
+  staff = Cook.all.filter(cook => kitchen.covers(cook, stove))
+  staff.first_where(cook => cook.skills.has(stove)) else staff.first()
+}
+
 // A table's plan moves just when a slip is recorded, and the recorded holdup really happened.
-fn check_slips(before: Service, after: Service) {
+fn check_slips(before: Service, dealt: Service, after: Service) {
   fresh = after.slips[before.slips.size..]
   for number, order in before.rail.tickets {
     if not order.is_open() { continue }
@@ -132,27 +161,49 @@ fn check_slips(before: Service, after: Service) {
     food = before.rail.dish(slip.id)
     expect after.rail.dish(slip.id).done == food.done
     expect before.now + food.left() == before.rail.tickets[slip.id.ticket].due
+    expect slip.at == after.now
+
+    stove = food.item.stove
+    staff = dealt.workers.filter(other => dealt.setup.covers(other.cook, stove))
+    its_cook = dealt.workers.first_where(other => other.task == :dish(slip.id))?.cook
+    lacks_pan = food.done == 0 and dealt.pans_taken(stove) == 2
     match slip.holdup {
       :cooling_off(cook, grievance) => {
         expect before.setup.covers(cook, food.item.stove) and before.worker(cook).is_cooling_off()
         expect before.trips.last_where(trip => trip.cook == cook)?.grievance == grievance
+        expect its_cook is none and staff.all(other => other.task != :idle or lacks_pan)
+
+        // A full stove gets the blame, unless a free pan wouldn't have helped.
+        expect not lacks_pan or staff.all(other => other.is_cooling_off())
       }
       :collision(cook, other) => {
         expect cook != other and before.setup.covers(cook, food.item.stove)
         expect after.worker(cook).tile == before.worker(cook).tile
         expect after.worker(cook).blocked_by == other or after.worker(cook).is_cooling_off()
+        expect its_cook == cook and after.collisions.size > before.collisions.size
       }
       :busy(cook) => {
         expect before.setup.covers(cook, food.item.stove)
           and not before.worker(cook).is_cooling_off()
         expect after.worker(cook).task != :dish(slip.id)
+
+        // Nothing was missing but a cook, and every one of the stove's cooks had another dish.
+        expect cook == first_cook(dealt.setup, stove) and its_cook is none and not lacks_pan
+        expect staff.all(other => other.task is :dish(_))
       }
-      :no_pan => expect food.stage() == :unstarted and after.worker_on(slip.id) is none
+      :no_pan => {
+        expect food.stage() == :unstarted and after.worker_on(slip.id) is none
+        expect lacks_pan and staff.any(other => not other.is_cooling_off())
+      }
       :unfamiliar(cook) => {
+        expect its_cook == cook and food.stage() is :prepping | :plating
         expect not cook.knows(food.item.stove)
         expect after.worker(cook).tile == after.setup.layout.spot(food.item.stove)
       }
-      :walking(cook) => expect after.worker(cook).tile != before.worker(cook).tile
+      :walking(cook) => {
+        expect after.worker(cook).tile != before.worker(cook).tile
+        expect its_cook == cook and not food.is_in_hand()
+      }
     }
   }
 }
@@ -177,13 +228,23 @@ test "each slip is put down to what caused it" {
   expect ticks_lost(rush(Setup.new(), [[:ribeye]]), 0, :collision(:ada, :dot)) > 0
 }
 
+test "when all of a stove's cooks are busy, the one who's named is its first" {
+  // Both cover everything. Ada comes first in the crew, but only Cruz knows the pots.
+  var kitchen = alone(:ada)
+  for stove in stoves { kitchen.toggle(:cruz, stove) }
+  service = rush(kitchen, [[:chicken], [:chicken], [:ribeye], [:mussels]])
+  expect ticks_lost(service, 2, :busy(:ada)) > 0 and ticks_lost(service, 2, :busy(:cruz)) == 0
+  expect ticks_lost(service, 3, :busy(:cruz)) > 0 and ticks_lost(service, 3, :busy(:ada)) == 0
+}
+
 fn check_night(kitchen: Setup, evening: Night) {
   var service = Service.new(kitchen, evening.orders())
   while not service.is_over() {
     before = service
+    dealt = with_jobs(before)
     service.tick()
     check_tick(before, service)
-    check_slips(before, service)
+    check_slips(before, dealt, service)
     expect service.now < 10_000
   }
 
