@@ -41,6 +41,44 @@ test "a third dish waits for one of a stove's two pans" {
   expect service.rail.tickets[1].dishes[0].stage() == :cooking
 }
 
+// The dishes that a cook takes up, in order. One that's left to cook comes up again to be plated.
+fn jobs_of(cook: Cook, take service: Service) -> List<Item> {
+  var jobs = List<Item>()
+  while not service.is_over() {
+    if service.worker(cook).task == :idle and with_jobs(service).worker(cook).task is :dish(id) {
+      jobs.push(service.rail.dish(id).item)
+    }
+
+    service.tick()
+  }
+
+  jobs
+}
+
+test "a cook starts the longest dish first, whichever table ordered it" {
+  jobs = jobs_of(:ada, rush(alone(:ada), [[:burger], [:chicken], [:mussels], [:ribeye]]))
+  expect jobs[..4] == [:chicken, :ribeye, :burger, :mussels]
+}
+
+test "a cook plates what's on a stove before starting a longer dish" {
+  // The mussels finish cooking while Cruz is seeing to the first chicken.
+  orders = [
+    Order { at: 0, items: [:mussels] },
+    Order { at: 14, items: [:chicken] },
+    Order { at: 14, items: [:chicken] },
+  ]
+
+  jobs = jobs_of(:cruz, Service.new(alone(:cruz), orders))
+  expect jobs == [:mussels, :chicken, :mussels, :chicken, :chicken, :chicken]
+}
+
+test "a cook who doesn't know a stove is used only when the one who does is busy" {
+  var kitchen = Setup.new()
+  kitchen.toggle(:ada, :pots)
+  expect jobs_of(:ada, rush(kitchen, [[:mussels]])).is_empty()
+  expect jobs_of(:ada, rush(kitchen, [[:ravioli], [:mussels]])).first() == :mussels
+}
+
 test "two cooks who need the same tile collide, and then squeeze past" {
   var service = rush(Setup.new(), [[:ribeye], [:salmon], [:chicken]])
   while service.workers.all(other => other.blocked_by is none) { service.tick() }
@@ -140,6 +178,53 @@ fn Service.pans_taken(self, stove: Station) -> Int {
   }
 
   taken
+}
+
+// Whether the chef's time has come for a dish, or it's waiting for a cook's hands.
+fn Service.is_needed(self, id: DishId) -> Bool {
+  food = @rail.dish(id)
+  @rail.tickets[id.ticket].status == :started
+    and food.stage() is not :cooking | :ready
+    and (food.done > 0 or food.start <= @now)
+}
+
+// Food that's on a stove comes before food that isn't, and then whichever has more work left.
+fn is_more_urgent(food: Dish, other: Dish) -> Bool {
+  if (food.done > 0) != (other.done > 0) { food.done > 0 } else { food.left() > other.left() }
+}
+
+// Jobs go to the right cooks, and no cook passes over a dish that they should have taken.
+fn check_jobs(before: Service, dealt: Service) {
+  waiting = dealt.rail.unfinished()
+    .filter(id => dealt.is_needed(id) and dealt.workers.all(other => other.task != :dish(id)))
+  for index, person in dealt.workers {
+    if before.workers[index].task != :idle {
+      expect person == before.workers[index]
+      continue
+    }
+
+    passed_over = waiting
+      .map(id => dealt.rail.dish(id))
+      .filter(other => dealt.setup.covers(person.cook, other.item.stove))
+    possible = passed_over.filter(other => other.done > 0 or dealt.pans_taken(other.item.stove) < 2)
+    :dish(job) = person.task else {
+      expect person.task == :idle and possible.is_empty()
+      continue
+    }
+
+    food = dealt.rail.dish(job)
+    stove = food.item.stove
+    expect dealt.is_needed(job) and dealt.setup.covers(person.cook, stove)
+    expect dealt.workers.count(other => other.task == :dish(job)) == 1
+
+    // A dish for the same stove could have had the pan that this one took.
+    rivals = possible + passed_over.filter(other => food.done == 0 and other.item.stove == stove)
+    expect not rivals.any(other => is_more_urgent(other, food))
+    if not person.cook.knows(stove) {
+      free = dealt.workers.filter(other => other.task == :idle).map(other => other.cook)
+      expect not free.any(cook => dealt.setup.covers(cook, stove) and cook.knows(stove))
+    }
+  }
 }
 
 // A stove's first cook is the first who knows it, or else the first of all.
@@ -243,6 +328,7 @@ fn check_night(kitchen: Setup, evening: Night) {
     before = service
     dealt = with_jobs(before)
     service.tick()
+    check_jobs(before, dealt)
     check_tick(before, service)
     check_slips(before, dealt, service)
     expect service.now < 10_000
