@@ -89,6 +89,20 @@ test "two cooks who need the same tile collide, and then squeeze past" {
   expect service.workers[index].tile != blocked.tile
 }
 
+test "two cooks are annoyed for as long as they share a tile" {
+  // The range and the fryer face the same tile, so Bo and Cruz both wait there.
+  var kitchen = Setup.new()
+  kitchen.layout.move(:fryer, :down)
+  kitchen.layout.turn(:fryer)
+  expect kitchen.layout.spot(:fryer) == kitchen.layout.spot(:range)
+
+  var service = Service.new(kitchen, [Order { at: 100, items: [:mussels] }])
+  for _ in 0..10 { service.tick() }
+
+  // Bo takes 5 points a tick and Cruz 9, and after the first, the cool room takes off 3.
+  expect service.workers.map(other => other.temper()) == [0, 50 - 27, 90 - 27, 0]
+}
+
 // Runs until Bo, who hates heat and has the middle of the hot line, has had enough.
 fn until_bo_storms_off(take setup: Setup) -> Service {
   var service = rush(setup, List.filled(6, [:risotto, :ribeye, :chicken]))
@@ -293,6 +307,63 @@ fn check_slips(before: Service, dealt: Service, after: Service) {
   }
 }
 
+// What a cook's temper should be after a tick in which they had this many collisions.
+fn expected_temper(was: Worker, after: Service, bumps: Int) -> Int {
+  person = after.worker(was.cook)
+  var temper = if was.task == :cooling { max(was.temper() - 50, 0) } else { was.temper() }
+  temper += bumps * (40 * was.cook.bump_percent / 100)
+  if was.is_cooling_off() and person.is_cooling_off() { return temper }
+
+  lit = stoves.filter(
+    stove => after.rail.tickets.any(
+      order => order.dishes.any(
+        food => food.item.stove == stove and food.stage() is :prepping | :cooking | :plating
+      )
+    )
+  )
+  excess = after.setup.layout.heat(person.tile, lit) - 3
+  temper = max(temper + if excess > 0 { excess * was.cook.heat_percent / 100 } else { excess }, 0)
+
+  crowd = after.workers.count(other => other.tile == person.tile and other.task != :cooling)
+  if crowd > 1 { temper + 8 * was.cook.bump_percent / 100 } else { temper }
+}
+
+// Tempers follow the rules, and cooks go to the walk-in and come back just when they should.
+fn check_tempers(before: Service, after: Service) {
+  trips = after.trips[before.trips.size..]
+  walkers = after.workers.filter(other => other.blocked_by is not none)
+
+  // A cook who collides and boils over in the same tick no longer shows who they ran into.
+  unseen = after.collisions.size - before.collisions.size - walkers.size
+  expect 0 <= unseen <= trips.size
+
+  for index, person in after.workers {
+    was = before.workers[index]
+    bumps = walkers.count(walker => walker.cook == person.cook or walker.blocked_by == person.cook)
+    tempers = List.filled_by(unseen + 1, extra => expected_temper(was, after, bumps + extra))
+    expect tempers.has(person.temper())
+
+    has_stormed_off = person.is_cooling_off() and not was.is_cooling_off()
+    trip = Trip { at: after.now, cook: person.cook, grievance: person.grievance }
+    expect trips.has(trip) == has_stormed_off
+    if has_stormed_off { expect person.temper() >= 1000 }
+    if not person.is_cooling_off() and person.temper() >= 1000 {
+      expect person.task is :dish(id) and after.rail.dish(id).stage() is :hauling | :carrying
+    }
+
+    if was.is_cooling_off() and not person.is_cooling_off() {
+      expect was.task == :cooling and was.temper() <= 50 and person.task == :idle
+    }
+  }
+
+  // Nobody drops what they're holding.
+  for id in after.rail.unfinished() {
+    if after.rail.dish(id).stage() is :hauling | :carrying {
+      expect after.workers.any(other => other.task == :dish(id))
+    }
+  }
+}
+
 fn Service.worker(self, cook: Cook) -> Worker {
   @workers.first_where(other => other.cook == cook) else panic("{cook} has the night off")
 }
@@ -331,6 +402,7 @@ fn check_night(kitchen: Setup, evening: Night) {
     check_jobs(before, dealt)
     check_tick(before, service)
     check_slips(before, dealt, service)
+    check_tempers(before, service)
     expect service.now < 10_000
   }
 

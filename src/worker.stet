@@ -122,3 +122,20 @@ test "a temper settles away from the stoves, but never below calm" {
   for _ in 0..20 { bo.feel_heat(0) }
   expect bo.temper() == 0
 }
+
+test "settling down doesn't change what's to blame" {
+  var bo = Worker.new(:bo, floor.door), ada = Worker.new(:ada, floor.door)
+  bo.feel_heat(53)
+  bo.feel_bump()
+  ada.feel_heat(53)
+  ada.feel_bump()
+  for _ in 0..20 {
+    bo.feel_heat(0)
+    ada.feel_heat(0)
+  }
+
+  bo.storm_off()
+  ada.storm_off()
+  expect bo.temper() == 70 + 28 - 60 and bo.grievance == :heat
+  expect ada.temper() == 35 + 64 - 60 and ada.grievance == :collisions
+}
