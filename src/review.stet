@@ -89,6 +89,13 @@ pub fn Review.cold_plates(self) -> List<ColdPlate> {
 // The tables' average, in tenths of a star. It's rounded down, so that 5.0 means a perfect night.
 pub fn Review.rating(self) -> Int {
   require not @visits.is_empty()
+  spec tenths = 10 * @visits.sum(served => served.stars())
+  claim result * @visits.size <= tenths < (result + 1) * @visits.size
+  claim 10 <= result <= 50
+
+  // One cold plate or one long wait is never rounded away.
+  claim (result == 50)
+    == every served in @visits { served.cold_plates.is_empty() and served.wait <= patience }
 
   @visits.sum(served => served.stars()) * 10 / @visits.size
 }

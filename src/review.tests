@@ -7,9 +7,15 @@ fn review_of(take dinner: Service) -> Review {
   Review.new(dinner)
 }
 
-fn stars_for(wait: Int, cold_count: Size) -> Int {
+fn visit_of(wait: Int, cold_count: Size) -> Visit {
   plate = ColdPlate { ticket: 0, item: :burger, ready_at: 0, sat: 19, causes: [] }
-  Visit { wait, plates: 4, cold_plates: List.filled(cold_count, plate) }.stars()
+  Visit { wait, plates: 4, cold_plates: List.filled(cold_count, plate) }
+}
+
+fn stars_for(wait: Int, cold_count: Size) -> Int { visit_of(wait, cold_count).stars() }
+
+fn rating_for(waits: [Int]) -> Int {
+  Review { visits: waits.map(wait => visit_of(wait, 0)), trips: 0, collisions: [] }.rating()
 }
 
 expect not is_cold(18) and is_cold(19)
@@ -17,6 +23,15 @@ expect not is_cold(18) and is_cold(19)
 test "cold plates and long waits cost stars, down to one" {
   expect [150, 151, 174, 175, 1000].map(wait => stars_for(wait, 0)) == [5, 4, 4, 3, 1]
   expect [1, 2, 3].map(cold_count => stars_for(150, Size(cold_count))) == [3, 1, 1]
+}
+
+test "the rating is the tables' average, rounded down to a tenth" {
+  expect rating_for([150, 151]) == 45
+  expect rating_for([150, 150, 151]) == 46 and rating_for([150, 151, 151]) == 43
+  expect rating_for([1000]) == 10
+
+  // This is 4.93, so even on a Saturday, one lost star shows.
+  expect rating_for(List.filled(13, 150) + [151]) == 49
 }
 
 test "a table that's served promptly and all together gives five stars" {
