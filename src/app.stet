@@ -1,11 +1,16 @@
 // The state of the game. This module knows nothing about keys or the screen.
-import ./night { Night }
+import ./crew { Cook }
+import ./floor { Direction }
+import ./night { Night, Order }
 import ./review { Review }
 import ./service { Service }
 import ./setup { Setup }
 import ./station { Station }
 
 pub type Phase = organizing | serving(Service) | reviewing(Review)
+
+// All but the limit are changes to the selected station.
+pub type Change = move(Direction) | turn | toggle(Cook) | limit(Int)
 
 // `period` is the real time that a tick takes.
 pub table Speed | period: Duration {
@@ -15,18 +20,24 @@ pub table Speed | period: Duration {
   frantic       | 30ms
 }
 
-pub data App {
-  tonight: Night,
-  setup: Setup,
-  phase: Phase = :organizing,
-  selected: Station = :grill,
-  speed: Speed = :normal,
-  is_paused: Bool = false,
-  shows_help: Bool = false,
-  selected_plate: Size = 0,
+pub type App {
+  pub readonly tonight: Night,
+  pub readonly setup: Setup,
+  pub readonly phase: Phase = :organizing,
+  pub selected: Station = :grill,
+  pub readonly speed: Speed = :normal,
+  pub is_paused: Bool = false,
+  pub shows_help: Bool = false,
+  pub readonly selected_plate: Size = 0,
   // The review of the last finished try at tonight's orders.
-  last_try: Review? = none,
+  pub readonly last_try: Review? = none,
 }
+  // Service runs in the very kitchen that the player organized.
+  claim if @phase is :serving(dinner) { identical(dinner.setup, @setup) }
+  // No more orders are started at once than the limit that the player set.
+  claim if @phase is :serving(dinner) {
+    dinner.rail.tickets.count(order => order.status == :started) <= @setup.limit
+  }
 
 pub fn App.new(seed: u64) -> App { App { tonight: Night { seed }, setup: Setup.new() } }
 
@@ -34,9 +45,21 @@ pub fn App.select_next(edit self) {
   @selected = Station.all[(Int(@selected) + 1) % Station.all.size]
 }
 
+pub fn App.organize(edit self, change: Change) {
+  proved require @phase is :organizing
+  claim @phase is :organizing
+
+  match change {
+    :move(direction) => @setup.layout.move(@selected, direction)
+    :turn => @setup.layout.turn(@selected)
+    :toggle(cook) => @setup.toggle(cook, @selected)
+    :limit(step) => @setup.change_limit(step)
+  }
+}
+
 // Does nothing if the kitchen has a problem, which the screen is already showing.
-pub fn App.open(edit self) {
-  dinner = Service.new(@setup, @tonight.orders()) catch setup.Problem(_) { return }
+pub fn App.open(edit self, take orders: List<Order>) {
+  dinner = Service.new(@setup, orders) catch setup.Problem(_) { return }
   @phase = :serving(dinner)
   @is_paused = false
 }

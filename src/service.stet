@@ -28,9 +28,12 @@ pub type Service {
   // Where each collision happened.
   pub readonly collisions: List<Tile> = [],
 }
+  claim @rail.limit == @setup.limit
 
 // Fails if the kitchen can't open. A cook who has no station gets the night off.
 pub fn Service.new(take setup: Setup, take orders: List<Order>) -> Service {
+  claim if succeeds { identical(result.setup, old setup) }
+
   if setup.problem() is some(problem) { fail problem }
 
   workers = Cook.all.filter_map(cook => Worker.new(cook, setup.layout.spot(try post(setup, cook))))
@@ -63,6 +66,8 @@ pub fn Service.tick(edit self) {
     if order.is_open() { is_planned(order, @now) }
   }
 
+  claim identical(@setup, old @setup)
+
   @hand_out_jobs()
   var holdups = @neglected()
   @now += 1
@@ -76,6 +81,8 @@ pub fn Service.tick(edit self) {
 }
 
 pub fn Service.run_to_close(edit self) {
+  claim identical(@setup, old @setup)
+
   while not @is_over() { @tick() }
 }
 

@@ -80,23 +80,25 @@ table arrow_key(direction: Direction) -> Key {
 }
 
 fn handle_setup(edit app: App) {
+  proved require app.phase is :organizing
+
   for index, station in Station.all {
     if is_typed(Char(u8('1' + index))) { app.selected = station }
   }
 
   for direction in Direction.all {
-    if ui.is_pressed(arrow_key(direction)) { app.setup.layout.move(app.selected, direction) }
+    if ui.is_pressed(arrow_key(direction)) { app.organize(:move(direction)) }
   }
 
   for cook in Cook.all {
-    if is_typed(Char(cook.name[0])) { app.setup.toggle(cook, app.selected) }
+    if is_typed(Char(cook.name[0])) { app.organize(:toggle(cook)) }
   }
 
   if ui.is_pressed(:tab) { app.select_next() }
-  if is_typed('r') { app.setup.layout.turn(app.selected) }
-  if is_typed('+') or is_typed('=') { app.setup.change_limit(1) }
-  if is_typed('-') { app.setup.change_limit(-1) }
-  if ui.is_pressed(:enter) { app.open() }
+  if is_typed('r') { app.organize(:turn) }
+  if is_typed('+') or is_typed('=') { app.organize(:limit(1)) }
+  if is_typed('-') { app.organize(:limit(-1)) }
+  if ui.is_pressed(:enter) { app.open(app.tonight.orders()) }
 }
 
 fn handle_service(edit app: App) {

@@ -37,6 +37,11 @@ fn Player.watch(edit self, ticks: Int) -> Text {
   @screen()
 }
 
+// Opens for these tables in place of tonight's, and they all order at once.
+fn Player.rush(edit self, tables: [List<dish.Item>]) {
+  @app.open(tables.map(items => night.Order { at: 0, items }))
+}
+
 fn Player.dinner(self) -> service.Service {
   :serving(dinner) = @app.phase else panic("service isn't running")
   dinner
@@ -113,7 +118,7 @@ test "a cook who's cooling off is drawn inside the walk-in" {
 
 test "the rail shows when each dish begins, and what's holding a table up" {
   var player = Player.new()
-  player.app.phase = :serving(kitchens.rush(player.app.setup, [[:ribeye, :mussels]]))
+  player.rush([[:ribeye, :mussels]])
   screen = player.screen()
   expect screen.contains("Ribeye        ────────────│fire!")
   expect screen.contains("Mussels               ────│in 6m40")
@@ -123,15 +128,20 @@ test "the rail shows when each dish begins, and what's holding a table up" {
   expect later.contains("Ada bumped Dot") and later.contains("│in 6m40")
 }
 
+test "service starts just as many orders as the player allowed" {
+  limit = each(1..=10)
+  var player = Player.new()
+  expect player.press("----{"+".repeat(limit - 1)}").contains("- {limit} +")
+  player.rush(List.filled(12, [:mussels]))
+
+  // During service, these keys change only the speed.
+  expect player.press("+--").contains("ORDERS {limit}/{limit} started, {12 - limit} waiting")
+}
+
 test "with ten orders started, each still has its heading" {
   var player = Player.new()
-  player.app.setup.limit = 10
-  player.app.phase = :serving(kitchens.rush(player.app.setup, List.filled(12, [
-    :ribeye,
-    :mussels,
-    :gratin,
-    :salmon,
-  ])))
+  _ = player.press("+++++")
+  player.rush(List.filled(12, [:ribeye, :mussels, :gratin, :salmon]))
   screen = player.screen()
   expect screen.contains("10/10 started, 2 waiting") and screen.count(" due ") == 10
 }
@@ -197,14 +207,15 @@ test "after a try, the plan shows its collisions and the review's advice" {
 
 test "the review tells a cold plate from its twin on the same ticket" {
   var player = Player.new()
-  player.app.phase = :serving(kitchens.rush(kitchens.alone(:ada), [[:mussels, :mussels, :mussels]]))
+  _ = player.press("2ab3ad4ac5ac")
+  expect player.app.setup == kitchens.alone(:ada)
+  player.rush([[:mussels, :mussels, :mussels]])
   expect player.press("s").contains("other mussels slipped: no pan was free at the pots")
 }
 
 test "the review says what sent each cook to the walk-in" {
   var player = Player.new()
-  tables: List<List<dish.Item>> = List.filled(6, [:burger, :salmon, :mussels])
-  player.app.phase = :serving(kitchens.rush(player.app.setup, tables))
+  player.rush(List.filled(6, [:burger, :salmon, :mussels]))
   screen = player.press("s")
   expect screen.contains("Burger       Ada was cooling off from collisions")
   expect screen.contains("Salmon       Bo was cooling off from the heat")
