@@ -12,10 +12,20 @@ pub fn Rail.new(limit: Limit) -> Rail { Rail { limit } }
 
 pub fn Rail.dish(self, id: DishId) -> Dish { @tickets[id.ticket].dishes[id.dish] }
 
+// The dish is on a started order, and isn't ready yet.
+pub spec fn Rail.needs(self, id: DishId) -> Bool {
+  id.ticket < @tickets.size
+    and id.dish < @tickets[id.ticket].dishes.size
+    and @tickets[id.ticket].is_open()
+    and @dish(id).stage() != :ready
+}
+
 pub fn Rail.open_count(self) -> Size { @tickets.count(each_ticket => each_ticket.is_open()) }
 
 // The dishes that started orders still need, with the oldest order's first.
 pub fn Rail.unfinished(self) -> List<DishId> {
+  claim every id in result { @needs(id) }
+
   var ids = List<DishId>()
   for number, order in @tickets {
     for index, each_dish in order.dishes {
@@ -36,6 +46,7 @@ pub fn Rail.add(edit self, now: Int, take dishes: List<Dish>) {
 // this module, so this and `simmer` are the only ways for a dish to make progress.
 pub fn Rail.work(edit self, id: DishId, by_whom: Worker, now: Int) {
   proved require by_whom.task == :dish(id) and not by_whom.is_cooling_off()
+  proved require @needs(id)
 
   @tickets[id.ticket].advance(id.dish, now)
 }

@@ -29,6 +29,15 @@ pub type Service {
   pub readonly collisions: List<Tile> = [],
 }
   claim @rail.limit == @setup.limit
+  // A cook's job is a dish that needs their hands, and no other cook has it.
+  claim every person in @workers {
+    if person.task is :dish(id) { @rail.needs(id) and @rail.dish(id).stage() != :cooking }
+  }
+  claim every index, person in @workers {
+    every earlier in 0..index {
+      if person.task is :dish(_) { @workers[earlier].task != person.task }
+    }
+  }
 
 // Fails if the kitchen can't open. A cook who has no station gets the night off.
 pub fn Service.new(take setup: Setup, take orders: List<Order>) -> Service {
