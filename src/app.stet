@@ -34,6 +34,8 @@ pub type App {
 }
   // Service runs in the very kitchen that the player organized.
   claim if @phase is :serving(dinner) { identical(dinner.setup, @setup) }
+  // The chef's plans are up to date whenever the player can see them.
+  claim if @phase is :serving(dinner) { dinner.is_between_ticks() }
   // No more orders are started at once than the limit that the player set.
   claim if @phase is :serving(dinner) {
     dinner.rail.tickets.count(order => order.status == :started) <= @setup.limit

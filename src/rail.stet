@@ -58,6 +58,24 @@ pub fn Rail.simmer(edit self, id: DishId, now: Int) {
   if @dish(id).stage() == :cooking { @tickets[id.ticket].advance(id.dish, now) }
 }
 
+spec fn is_waiting_to_be_served(order: Ticket) -> Bool {
+  order.is_open() and order.dishes.size > 0 and order.dishes.all(food => food.stage() == :ready)
+}
+
+// What the chef's round may do to a ticket: change its times, and start it or serve it.
+pub spec fn follows_round(before: Ticket, after: Ticket, now: Int) -> Bool {
+  after.plates == before.plates
+    and after.dishes.size == before.dishes.size
+    and (every index, food in before.dishes {
+      after.dishes[index] == Dish { ..food, start: after.dishes[index].start }
+    })
+    and match before.status {
+      :queued => after.status is :queued | :started
+      :started => after.status == :started or after.status == :served(now)
+      :served(_) => after.status == before.status
+    }
+}
+
 // The chef's round, after every tick: sends out what's ready, starts what the limit allows, and
 // revises every plan.
 pub fn Rail.expedite(edit self, now: Int) {
@@ -65,12 +83,43 @@ pub fn Rail.expedite(edit self, now: Int) {
     if order.is_open() { is_planned(order, now) }
   }
 
-  for number in 0..@tickets.size { @tickets[number].serve_if_ready(now) }
+  // No table whose food is all there is kept waiting.
+  claim every order in @tickets {
+    if order.is_open() { order.due > now }
+  }
+
+  // An order waits only if the limit has been reached, and no later order is started before it.
+  claim if @tickets.any(order => order.status == :queued) { @open_count() == @limit }
+  claim every number, order in @tickets {
+    if order.status == :queued {
+      every later in number..@tickets.size {
+        if (old @tickets)[later].status == :queued { @tickets[later].status == :queued }
+      }
+    }
+  }
+
+  // The chef cooks nothing, and no order goes back a step.
+  claim @tickets.size == old @tickets.size
+  claim every number, before in old @tickets { follows_round(before, @tickets[number], now) }
+
   for number in 0..@tickets.size {
+    invariant every other, before in old @tickets { follows_round(before, @tickets[other], now) }
+    invariant every earlier in 0..number { not is_waiting_to_be_served(@tickets[earlier]) }
+
+    @tickets[number].serve_if_ready(now)
+  }
+
+  for number in 0..@tickets.size {
+    invariant every other, before in old @tickets { follows_round(before, @tickets[other], now) }
+    invariant every order in @tickets { not is_waiting_to_be_served(order) }
+
     if @tickets[number].status == :queued and @open_count() < @limit { @tickets[number].start() }
   }
 
   for number in 0..@tickets.size {
+    invariant every other, before in old @tickets { follows_round(before, @tickets[other], now) }
+    invariant every order in @tickets { not is_waiting_to_be_served(order) }
+
     if @tickets[number].is_open() { @tickets[number].revise(now) }
   }
 }

@@ -41,7 +41,9 @@ pub type Service {
 
 // Fails if the kitchen can't open. A cook who has no station gets the night off.
 pub fn Service.new(take setup: Setup, take orders: List<Order>) -> Service {
-  claim if succeeds { identical(result.setup, old setup) }
+  claim if succeeds {
+    identical(result.setup, old setup) and result.is_between_ticks()
+  }
 
   if setup.problem() is some(problem) { fail problem }
 
@@ -69,12 +71,18 @@ pub fn Service.served_count(self) -> Size {
 
 pub fn Service.is_over(self) -> Bool { @served_count() == @orders.size }
 
-pub fn Service.tick(edit self) {
-  // Whatever slipped in this tick, the chef has already revised the plan for it.
-  claim every order in @rail.tickets {
-    if order.is_open() { is_planned(order, @now) }
+// The chef has been round since the last work was done. This is false only in the middle of a tick.
+pub spec fn Service.is_between_ticks(self) -> Bool {
+  every order in @rail.tickets {
+    if order.is_open() { is_planned(order, @now) and order.due > @now }
   }
+}
 
+pub fn Service.tick(edit self) {
+  proved require @is_between_ticks()
+
+  // Whatever slipped in this tick, the chef has already revised the plan for it.
+  claim @is_between_ticks()
   claim identical(@setup, old @setup)
 
   @hand_out_jobs()
@@ -90,6 +98,8 @@ pub fn Service.tick(edit self) {
 }
 
 pub fn Service.run_to_close(edit self) {
+  proved require @is_between_ticks()
+  claim @is_between_ticks()
   claim identical(@setup, old @setup)
 
   while not @is_over() { @tick() }
