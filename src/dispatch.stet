@@ -58,6 +58,8 @@ fn Service.free_worker(self, id: DishId) -> Size? {
 // A job is handed out only once it's needed. A cook who was tied to a later one could wait forever
 // for a start that keeps slipping because they're waiting.
 fn Service.hand_out_jobs(edit self) {
+  proved require @is_between_ticks()
+
   jobs = @rail.unfinished()
     .sorted_by(id => (@rail.dish(id).stage() == :unstarted, -@rail.dish(id).left()))
   for id in jobs {

@@ -46,7 +46,16 @@ fn Service.why_neglected(self, food: Dish) -> Holdup {
 
 // Call this between a tick's work and the chef's round, while `due` is still the old plan.
 fn Service.record_slips(edit self, holdups: Map<DishId, Holdup>) {
+  proved require is_within_a_tick(@rail, @now)
+  claim @explains_new_plans()
+
   for number, order in @rail.tickets {
+    invariant every earlier in 0..number {
+      every food in @rail.tickets[earlier].dishes {
+        if @rail.tickets[earlier].is_open() { @explains_table(earlier, @now + food.left()) }
+      }
+    }
+
     if not order.is_open() { continue }
 
     id = DishId { ticket: number, dish: order.slowest() }

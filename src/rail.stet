@@ -25,10 +25,19 @@ pub fn Rail.open_count(self) -> Size { @tickets.count(each_ticket => each_ticket
 // The dishes that started orders still need, with the oldest order's first.
 pub fn Rail.unfinished(self) -> List<DishId> {
   claim every id in result { @needs(id) }
+  claim every at, id in result {
+    every earlier in 0..at { result[earlier] != id }
+  }
 
   var ids = List<DishId>()
   for number, order in @tickets {
+    invariant every id in ids { id.ticket < number }
+
     for index, each_dish in order.dishes {
+      invariant every id in ids {
+        id.ticket < number or id.ticket == number and id.dish < index
+      }
+
       if order.is_open() and each_dish.stage() != :ready {
         ids.push(DishId { ticket: number, dish: index })
       }

@@ -1,6 +1,6 @@
 // One night's service, a tick at a time. It uses no ports and no chance, so the same kitchen and
 // the same orders always give the same night.
-part dispatch, holdups, turns
+part dispatch, holdups, turns, waits
 
 import ./crew { Cook }
 import ./dish { Dish, DishId, Item }
@@ -10,7 +10,7 @@ import ./rail { Rail }
 import ./routes { Place, Routes }
 import ./setup { Setup }
 import ./station { Station, pans_per_stove, stoves }
-import ./ticket { is_planned }
+import ./ticket { Ticket, is_planned }
 import ./worker { Grievance, Worker }
 
 // A cook set off for the walk-in.
@@ -37,6 +37,14 @@ pub type Service {
     every earlier in 0..index {
       if person.task is :dish(_) { @workers[earlier].task != person.task }
     }
+  }
+  // There are enough slips to explain the wait of every plate that has been served.
+  claim every number, order in @rail.tickets {
+    if order.status is :served(at) { explains_plates(@slips, number, order, at) }
+  }
+  // The same will be true of the other tables, if they're served when they're due.
+  claim every number, order in @rail.tickets {
+    if order.is_open() { @explains_table(number, order.due) }
   }
 
 // Fails if the kitchen can't open. A cook who has no station gets the night off.
@@ -90,8 +98,13 @@ pub fn Service.tick(edit self) {
   @now += 1
 
   // The stoves go first, so that a dish that's put on one doesn't advance twice in a tick.
-  for id in @rail.unfinished() { @rail.simmer(id, @now) }
-  for index in 0..@workers.size { @take_turn(index, edit holdups) }
+  @simmer_pans()
+  for index in 0..@workers.size {
+    invariant is_within_a_tick(@rail, @now) and @can_advance_jobs(index)
+
+    @take_turn(index, edit holdups)
+  }
+
   @record_slips(holdups)
   @wear_down()
   @call_orders()
@@ -105,12 +118,45 @@ pub fn Service.run_to_close(edit self) {
   while not @is_over() { @tick() }
 }
 
+fn Service.simmer_pans(edit self) {
+  proved require is_within_a_tick(@rail, @now) and @can_advance_jobs(0)
+  proved require every id: DishId {
+    if @rail.needs(id) and @rail.dish(id).done > 0 { can_advance(@slips, @rail, id, @now) }
+  }
+
+  claim is_within_a_tick(@rail, @now) and @can_advance_jobs(0)
+
+  ids = @rail.unfinished()
+  for at, id in ids {
+    invariant is_within_a_tick(@rail, @now) and @can_advance_jobs(0)
+    invariant every later in at..ids.size {
+      @rail.needs(ids[later])
+        and if @rail.dish(ids[later]).done > 0 { can_advance(@slips, @rail, ids[later], @now) }
+    }
+
+    @rail.simmer(id, @now)
+  }
+}
+
 fn Service.call_orders(edit self) {
+  proved require @explains_new_plans()
+  claim @is_between_ticks()
+
   while @orders.get(@rail.tickets.size) is some(order) and order.at <= @now {
+    invariant @explains_new_plans()
+
     @rail.add(@now, order.items.map(item => @new_dish(item)))
   }
 
+  spec before = self
   @rail.expedite(@now)
+
+  // An order that was already open is now due when its slowest dish can be ready.
+  prove every number, order in @rail.tickets {
+    if order.is_open() and before.rail.tickets[number].is_open() {
+      before.explains_table(number, order.due)
+    }
+  }
 }
 
 fn Service.new_dish(self, item: Item) -> Dish {

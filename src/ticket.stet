@@ -20,13 +20,14 @@ pub type Ticket {
   claim every index, dish in @dishes {
     @plates.count(plate => plate.dish == index) == if dish.stage() == :ready { 1 } else { 0 }
   }
+  claim every dish in @dishes { dish.left() >= 0 }
   // A table is served only when every dish is ready.
   claim if @status is :served(_) {
     every dish in @dishes { dish.stage() == :ready }
   }
   // Nothing is cooked for an order that hasn't been started.
   claim if @status == :queued {
-    every dish in @dishes { dish.done == 0 }
+    @plates.is_empty() and every dish in @dishes { dish.done == 0 }
   }
 
 pub fn Ticket.new(ordered_at: Int, take dishes: List<Dish>) -> Ticket {

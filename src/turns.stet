@@ -2,6 +2,9 @@
 part of service
 
 fn Service.take_turn(edit self, index: Size, edit holdups: Map<DishId, Holdup>) {
+  proved require is_within_a_tick(@rail, @now) and @can_advance_jobs(index)
+  claim is_within_a_tick(@rail, @now) and @can_advance_jobs(index + 1)
+
   match @workers[index].task {
     :idle => if @idle_destination(index) is some(place) { @stroll(index, place) }
     :dish(id) => if @attend(index, id) is some(holdup) { holdups[id] = holdup }
@@ -17,6 +20,8 @@ fn Service.take_turn(edit self, index: Size, edit holdups: Map<DishId, Holdup>) 
 // Works on a dish, or returns what prevented that.
 fn Service.attend(edit self, index: Size, id: DishId) -> Holdup? {
   proved require index < @workers.size and @workers[index].task == :dish(id)
+  proved require is_within_a_tick(@rail, @now) and @can_advance_jobs(index)
+  claim is_within_a_tick(@rail, @now) and @can_advance_jobs(index + 1)
 
   food = @rail.dish(id)
   cook = @workers[index].cook
@@ -72,8 +77,13 @@ pub fn Service.lit_stoves(self) -> List<Station> {
 }
 
 fn Service.wear_down(edit self) {
+  proved require @explains_new_plans()
+  claim @explains_new_plans()
+
   lit = @lit_stoves()
   for index in 0..@workers.size {
+    invariant @explains_new_plans()
+
     if @workers[index].is_cooling_off() { continue }
 
     tile = @workers[index].tile
