@@ -32,21 +32,45 @@ pub fn Visit.stars(self) -> Int {
   max(5 - grumbles - stars_per_cold_plate * @cold_plates.size, 1)
 }
 
+spec fn begins_with(cause: Cause, order: Ticket, slip: Slip) -> Bool {
+  cause.from == slip.at
+    and cause.holdup == slip.holdup
+    and order.dishes.get(slip.id.dish)?.item == cause.item
+}
+
 // Returns none until the table has been served.
 pub fn visit(dinner: Service, number: Size) -> Visit? {
+  spec served = dinner.rail.tickets[number]
+  claim (result is not none) == (served.status is :served(_))
+
+  // The plates that waited for over three minutes are listed, and no others.
+  claim if result is some(found) and served.status is :served(at) {
+    found.cold_plates.map(cold => (cold.item, cold.ready_at, cold.sat))
+      == served.plates
+        .filter(plate => at - plate.at > 18)
+        .map(plate => (served.dishes[plate.dish].item, plate.at, at - plate.at))
+  }
+
+  // Each one's causes add up to its wait, and were recorded as slips of its own table.
+  claim if result is some(found) {
+    every cold in found.cold_plates {
+      cold.ticket == number
+        and cold.causes.sum(cause => cause.ticks) == cold.sat
+        and every cause in cold.causes {
+          any slip in dinner.slips {
+            slip.id.ticket == number and begins_with(cause, served, slip)
+          }
+        }
+    }
+  }
+
   order = dinner.rail.tickets[number]
   :served(served_at) = order.status else return none
   cold_plates = order.plates.filter(plate => is_cold(served_at - plate.at)).map(plate => {
     sat = served_at - plate.at
     slips = dinner.slips.filter(slip => slip.id.ticket == number and slip.id.dish != plate.dish)
     item = order.dishes[plate.dish].item
-    ColdPlate {
-      ticket: number,
-      item,
-      ready_at: plate.at,
-      sat,
-      causes: causes(order, slips[slips.size - sat..]),
-    }
+    ColdPlate { ticket: number, item, ready_at: plate.at, sat, causes: causes(order, slips, sat) }
   })
 
   Visit { wait: served_at - order.ordered_at, plates: order.plates.size, cold_plates }
@@ -55,9 +79,20 @@ pub fn visit(dinner: Service, number: Size) -> Visit? {
 // A dish begins in step with its table, and gets a tick ahead only when another dish slips. So a
 // plate that sat for n ticks is explained by the last n slips of the others. The chef made up for
 // any earlier ones by starting it later, or else it lost that time itself.
-fn causes(order: Ticket, slips: [Slip]) -> List<Cause> {
+fn causes(order: Ticket, slips: [Slip], sat: Int) -> List<Cause> {
+  proved require 0 <= sat <= slips.size
+  claim result.sum(cause => cause.ticks) == sat
+  claim every cause in result {
+    0 < cause.ticks <= result[0].ticks and any slip in slips { begins_with(cause, order, slip) }
+  }
+
   var found = List<Cause>()
-  for slip in slips {
+  for at, slip in slips[slips.size - sat..] {
+    invariant found.sum(cause => cause.ticks) == at
+    invariant every cause in found {
+      cause.ticks > 0 and any first in slips { begins_with(cause, order, first) }
+    }
+
     item = order.dishes[slip.id.dish].item
     if found.find_where(cause => cause.item == item and cause.holdup == slip.holdup)
         is some(index) {
@@ -74,6 +109,8 @@ pub data Review { visits: List<Visit>, trips: Size, collisions: List<Tile> }
 
 pub fn Review.new(dinner: Service) -> Review {
   require dinner.is_over()
+  claim result.visits.size == dinner.orders.size
+  claim every number, served in result.visits { visit(dinner, number) == served }
 
   visits = List.filled_by(
     dinner.orders.size,
