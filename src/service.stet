@@ -29,6 +29,11 @@ pub type Service {
   pub readonly collisions: List<Tile> = [],
 }
   claim @rail.limit == @setup.limit
+  // Each ticket holds just what its table ordered.
+  claim @rail.tickets.size <= @orders.size
+  claim every number, order in @rail.tickets {
+    number < @orders.size and holds(order, @orders[number].items)
+  }
   // A cook's job is a dish that needs their hands, and no other cook has it.
   claim every person in @workers {
     if person.task is :dish(id) { @rail.needs(id) and @rail.dish(id).stage() != :cooking }
@@ -47,11 +52,18 @@ pub type Service {
     if order.is_open() { @explains_table(number, order.due) }
   }
 
+spec fn holds(order: Ticket, items: [Item]) -> Bool {
+  order.dishes.size == items.size
+    and every index, food in order.dishes { food.item == items[index] }
+}
+
 // Fails if the kitchen can't open. A cook who has no station gets the night off.
 pub fn Service.new(take setup: Setup, take orders: List<Order>) -> Service {
   claim if succeeds {
-    identical(result.setup, old setup) and result.is_between_ticks()
+    identical(result.setup, old setup) and result.orders == old orders
   }
+
+  claim if succeeds { result.is_between_ticks() }
 
   if setup.problem() is some(problem) { fail problem }
 
@@ -77,7 +89,14 @@ pub fn Service.served_count(self) -> Size {
   @rail.tickets.count(order => order.status is :served(_))
 }
 
-pub fn Service.is_over(self) -> Bool { @served_count() == @orders.size }
+pub fn Service.is_over(self) -> Bool {
+  // The night is over just when every table has ordered and been served.
+  claim result
+    == (@rail.tickets.size == @orders.size
+      and every order in @rail.tickets { order.status is :served(_) })
+
+  @served_count() == @orders.size
+}
 
 // The chef has been round since the last work was done. This is false only in the middle of a tick.
 pub spec fn Service.is_between_ticks(self) -> Bool {
@@ -91,7 +110,7 @@ pub fn Service.tick(edit self) {
 
   // Whatever slipped in this tick, the chef has already revised the plan for it.
   claim @is_between_ticks()
-  claim identical(@setup, old @setup)
+  claim identical(@setup, old @setup) and @orders == old @orders
 
   @hand_out_jobs()
   var holdups = @neglected()
@@ -113,7 +132,7 @@ pub fn Service.tick(edit self) {
 pub fn Service.run_to_close(edit self) {
   proved require @is_between_ticks()
   claim @is_between_ticks()
-  claim identical(@setup, old @setup)
+  claim identical(@setup, old @setup) and @orders == old @orders
 
   while not @is_over() { @tick() }
 }
