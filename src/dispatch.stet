@@ -44,6 +44,9 @@ fn destination(food: Dish) -> Place {
 // Returns the worker who would take a dish, if it has a pan and no cook yet.
 fn Service.free_worker(self, id: DishId) -> Size? {
   claim if result is some(index) { index < @workers.size and @workers[index].task == :idle }
+  claim if result is some(index) {
+    @setup.covers(@workers[index].cook, @rail.dish(id).item.stove)
+  }
 
   food = @rail.dish(id)
   if @worker_on(id) is not none or @lacks_pan(food) { return none }

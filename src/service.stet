@@ -38,6 +38,12 @@ pub type Service {
   claim every person in @workers {
     if person.task is :dish(id) { @rail.needs(id) and @rail.dish(id).stage() != :cooking }
   }
+  // Cooks work only at the stoves that they were assigned to.
+  claim every person in @workers {
+    if person.task is :dish(id) {
+      @rail.needs(id) and @setup.covers(person.cook, @rail.dish(id).item.stove)
+    }
+  }
   claim every index, person in @workers {
     every earlier in 0..index {
       if person.task is :dish(_) { @workers[earlier].task != person.task }

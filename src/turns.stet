@@ -5,6 +5,11 @@ fn Service.take_turn(edit self, index: Size, edit holdups: Map<DishId, Holdup>) 
   proved require is_within_a_tick(@rail, @now) and @can_advance_jobs(index)
   claim is_within_a_tick(@rail, @now) and @can_advance_jobs(index + 1)
 
+  // A cook who's cooling off changes no dish, and can't go straight to a job.
+  claim if (old @workers)[index].is_cooling_off() {
+    identical(@rail, old @rail) and @workers[index].task is not :dish(_)
+  }
+
   match @workers[index].task {
     :idle => if @idle_destination(index) is some(place) { @stroll(index, place) }
     :dish(id) => if @attend(index, id) is some(holdup) { holdups[id] = holdup }

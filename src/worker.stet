@@ -84,6 +84,8 @@ fn Worker.calm_down(edit self, points: Size) {
 
 // Drops any job, which another cook of that station can then pick up.
 pub fn Worker.storm_off(edit self) {
+  claim @is_cooling_off()
+
   @task = :storming
   @grievance = if @bump_temper > @heat_temper { :collisions } else { :heat }
   @blocked_by = none
