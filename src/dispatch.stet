@@ -63,6 +63,12 @@ fn Service.free_worker(self, id: DishId) -> Size? {
 fn Service.hand_out_jobs(edit self) {
   proved require @is_between_ticks()
 
+  // Only an idle cook gets a job, so nobody is called out of the walk-in.
+  claim @workers.size == old @workers.size
+  claim every index, before in old @workers {
+    @workers[index].cook == before.cook and (before.task == :idle or @workers[index] == before)
+  }
+
   jobs = @rail.unfinished()
     .sorted_by(id => (@rail.dish(id).stage() == :unstarted, -@rail.dish(id).left()))
   for id in jobs {

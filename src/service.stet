@@ -111,6 +111,13 @@ pub spec fn Service.is_between_ticks(self) -> Bool {
   }
 }
 
+// Every cook who covers the dish's stove is in the walk-in, or on the way there.
+pub spec fn Service.is_deserted(self, food: Dish) -> Bool {
+  every person in @workers {
+    if @setup.covers(person.cook, food.item.stove) { person.is_cooling_off() }
+  }
+}
+
 pub fn Service.tick(edit self) {
   proved require @is_between_ticks()
 
@@ -118,7 +125,17 @@ pub fn Service.tick(edit self) {
   claim @is_between_ticks()
   claim identical(@setup, old @setup) and @orders == old @orders
 
+  // A dish whose cooks are all cooling off gets no further, unless it's cooking in its pan.
+  claim every id: DishId {
+    if old @rail.needs(id)
+        and old @rail.dish(id).stage() != :cooking
+        and (old self).is_deserted(old @rail.dish(id)) {
+      @rail.needs(id) and @rail.dish(id).done == old @rail.dish(id).done
+    }
+  }
+
   @hand_out_jobs()
+  spec dealt = self
   var holdups = @neglected()
   @now += 1
 
@@ -126,6 +143,7 @@ pub fn Service.tick(edit self) {
   @simmer_pans()
   for index in 0..@workers.size {
     invariant is_within_a_tick(@rail, @now) and @can_advance_jobs(index)
+    invariant @leaves_untended(dealt)
 
     @take_turn(index, edit holdups)
   }
@@ -150,10 +168,12 @@ fn Service.simmer_pans(edit self) {
   }
 
   claim is_within_a_tick(@rail, @now) and @can_advance_jobs(0)
+  claim @leaves_untended(old self)
 
   ids = @rail.unfinished()
   for at, id in ids {
     invariant is_within_a_tick(@rail, @now) and @can_advance_jobs(0)
+    invariant @leaves_untended(old self)
     invariant every later in at..ids.size {
       @rail.needs(ids[later])
         and if @rail.dish(ids[later]).done > 0 { can_advance(@slips, @rail, ids[later], @now) }
@@ -166,6 +186,11 @@ fn Service.simmer_pans(edit self) {
 fn Service.call_orders(edit self) {
   proved require @explains_new_plans()
   claim @is_between_ticks()
+  claim every id: DishId {
+    if old @rail.needs(id) {
+      @rail.needs(id) and @rail.dish(id).done == old @rail.dish(id).done
+    }
+  }
 
   while @orders.get(@rail.tickets.size) is some(order) and order.at <= @now {
     invariant @explains_new_plans()

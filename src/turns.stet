@@ -1,9 +1,23 @@
 // What one cook does in one tick.
 part of service
 
+// The dish has no cook, and isn't cooking by itself.
+spec fn Service.is_untended(self, id: DishId) -> Bool {
+  @rail.needs(id)
+    and @rail.dish(id).stage() != :cooking
+    and every person in @workers { person.task != :dish(id) }
+}
+
+spec fn Service.leaves_untended(self, before: Service) -> Bool {
+  every id: DishId {
+    if before.is_untended(id) { @is_untended(id) and @rail.dish(id) == before.rail.dish(id) }
+  }
+}
+
 fn Service.take_turn(edit self, index: Size, edit holdups: Map<DishId, Holdup>) {
   proved require is_within_a_tick(@rail, @now) and @can_advance_jobs(index)
   claim is_within_a_tick(@rail, @now) and @can_advance_jobs(index + 1)
+  claim @leaves_untended(old self)
 
   // A cook who's cooling off changes no dish, and can't go straight to a job.
   claim if (old @workers)[index].is_cooling_off() {
@@ -27,6 +41,7 @@ fn Service.attend(edit self, index: Size, id: DishId) -> Holdup? {
   proved require index < @workers.size and @workers[index].task == :dish(id)
   proved require is_within_a_tick(@rail, @now) and @can_advance_jobs(index)
   claim is_within_a_tick(@rail, @now) and @can_advance_jobs(index + 1)
+  claim @leaves_untended(old self)
 
   food = @rail.dish(id)
   cook = @workers[index].cook
