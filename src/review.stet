@@ -43,6 +43,10 @@ pub fn visit(dinner: Service, number: Size) -> Visit? {
   spec served = dinner.rail.tickets[number]
   claim (result is not none) == (served.status is :served(_))
 
+  claim if result is some(found) and served.status is :served(at) {
+    found.wait == at - served.ordered_at and found.plates == served.plates.size
+  }
+
   // The plates that waited for over three minutes are listed, and no others.
   claim if result is some(found) and served.status is :served(at) {
     found.cold_plates.map(cold => (cold.item, cold.ready_at, cold.sat))

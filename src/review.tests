@@ -1,4 +1,4 @@
-import ./kitchens { Change, alone, changed_setup, rush }
+import ./kitchens { Change, alone, changed_setup, rush, scrambled }
 import ./night { Night }
 import ./setup { Limit, Setup }
 
@@ -70,22 +70,47 @@ test "every cold plate is traced to slips that came after it was started" (
 ) {
   var dinner = Service.new(changed_setup(changes, limit), evening.orders())
   dinner.run_to_close()
-  expect Review.new(dinner).visits.size == evening.day.tables
+  report = Review.new(dinner)
+  expect report.visits.size == evening.day.tables
+  expect report.trips == dinner.trips.size and report.collisions == dinner.collisions
 
   for number, order in dinner.rail.tickets {
     last_at = order.plates[order.plates.size - 1].at
     early = order.plates.filter(plate => last_at - plate.at > 18)
     traced = (visit(dinner, number) else panic("it was served")).cold_plates
     expect traced.size == early.size
+    expect report.visits[number].wait == last_at - evening.orders()[number].at
+    expect report.visits[number].plates == evening.orders()[number].items.size
 
     for index, plate in early {
       food = order.dishes[plate.dish]
       found = traced[index].causes
-      expect traced[index].item == food.item
+      expect traced[index].item == food.item and traced[index].ready_at == plate.at
       expect found.sum(cause => cause.ticks) == last_at - plate.at
       for cause in found {
         expect food.start < cause.from <= last_at and cause.ticks <= found[0].ticks
       }
+    }
+  }
+}
+
+test "a plate is never blamed on itself, and each cause has just its own share of the wait" {
+  set_time_limit(120s)
+  var dinner = Service.new(scrambled(each(0..12)), Night { seed: 3, day: :saturday }.orders())
+  dinner.run_to_close()
+  for number, served in Review.new(dinner).visits {
+    order = dinner.rail.tickets[number]
+    for index, cold in served.cold_plates {
+      // Plates are listed as they came up, so the cold ones are the first.
+      own = order.plates[index].dish
+      var ticks = Map<(Item, Holdup), Int>(), counted = 0
+      for _, slip in reverse dinner.slips {
+        if slip.id.ticket != number or slip.id.dish == own or counted == cold.sat { continue }
+        ticks.increment((order.dishes[slip.id.dish].item, slip.holdup))
+        counted += 1
+      }
+
+      expect Map.of(cold.causes, cause => ((cause.item, cause.holdup), cause.ticks)) == ticks
     }
   }
 }
