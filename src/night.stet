@@ -67,7 +67,7 @@ test "a night's tables come in order, and each has two to four guests" (night: N
   orders = night.orders()
   expect orders.size == night.day.tables and orders.map(order => order.at).is_sorted()
   for order in orders {
-    expect 0 <= order.at < seating_ticks and 2 <= order.items.size <= 4
+    expect 0 <= order.at < 360 and 2 <= order.items.size <= 4
     for item in order.items {
       expect order.items.count(other => other.stove == item.stove) <= 2
     }
@@ -75,6 +75,7 @@ test "a night's tables come in order, and each has two to four guests" (night: N
 }
 
 test "the week runs from Tuesday to Saturday, and the next has other guests" {
+  expect Day.all.map(day => day.tables) == [9, 10, 11, 12, 14]
   first = Night { seed: 7 }
   expect first.next() == Night { seed: 7, day: :wednesday }
   second = Night { seed: 7, day: :saturday }.next()

@@ -1,6 +1,7 @@
 // A Session runs the view with no terminal.
 
 import ./dish
+import ./review
 import ./service
 import ./kitchens
 import ./wording
@@ -45,6 +46,11 @@ fn Player.rush(edit self, tables: [List<dish.Item>]) {
 fn Player.dinner(self) -> service.Service {
   :serving(dinner) = @app.phase else panic("service isn't running")
   dinner
+}
+
+fn Player.report(self) -> review.Review {
+  :reviewing(report) = @app.phase else panic("the night isn't over")
+  report
 }
 
 test "keys pick, move and turn a station" {
@@ -156,8 +162,7 @@ test "watching a night to its end gives the same review as skipping it" {
 test "the arrows reach every cold plate, and each shows its own holdup" {
   var player = Player.new()
   _ = player.press("\rs{up}")
-  :reviewing(report) = player.app.phase else panic("the night is over")
-  plates = report.cold_plates()
+  plates = player.report().cold_plates()
   expect plates.size > 7
 
   for index, plate in plates {
@@ -219,4 +224,46 @@ test "the review says what sent each cook to the walk-in" {
   screen = player.press("s")
   expect screen.contains("Burger       Ada was cooling off from collisions")
   expect screen.contains("Salmon       Bo was cooling off from the heat")
+}
+
+test "another try has the same orders, and starts afresh" {
+  var player = Player.new()
+  _ = player.press("\r")
+  orders = player.dinner().orders
+  _ = player.press(" s{down}{down}")
+  first = player.report()
+  expect player.app.selected_plate == 2
+
+  expect not player.press("r-\r").contains("PAUSED") and player.dinner().orders == orders
+  expect player.press("s").contains("Last try: {first.rating() / 10}.{first.rating() % 10}")
+  expect player.app.selected_plate == 0
+}
+
+test "the plan counts each tile's collisions, and gives the advice that most plates called for" {
+  var player = Player.new()
+  player.rush(List.filled(6, [:burger, :salmon, :mussels]))
+  _ = player.press("s")
+  report = player.report()
+  expect report.cold_plates().count(plate => plate.causes[0].holdup is :cooling_off(:ada, _)) == 3
+  expect report.cold_plates().size == 5
+
+  plan = player.press("r")
+  expect plan.contains("From the review: Clear Ada's aisle")
+  counts = plan.words().filter_map(word => (try word.strip_prefix("×")).to_int())
+
+  // The key to the plan has a ×5 of its own.
+  expect counts.sum() == report.collisions.size + 5
+}
+
+test "a plate on the pass is shown as cold after three minutes, and is served that way" {
+  var player = Player.new()
+  player.rush(List.filled(6, [:burger, :salmon, :mussels]))
+  while player.dinner().rail.tickets[2].plates.is_empty() { player.app.tick() }
+  for _ in 0..18 { player.app.tick() }
+  expect not player.screen().contains("COLD")
+  player.app.tick()
+  expect player.screen().contains("│COLD")
+
+  while player.dinner().rail.tickets[2].is_open() { player.app.tick() }
+  expect player.screen().contains("T3 served, 2 cold")
 }
