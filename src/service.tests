@@ -174,6 +174,31 @@ fn check_tick(before: Service, after: Service) {
   }
 }
 
+// Cooks go around each other if they can, and step onto a taken tile only after a collision. The
+// cooks move in order, so each sees where the earlier ones have got to.
+fn check_steps(before: Service, dealt: Service, after: Service) {
+  var others = dealt.workers, bumped = List<Tile>()
+  for index, moved in after.workers {
+    was = dealt.workers[index]
+    taken = others.filter(other => other.cook != was.cook and other.task != :cooling)
+    is_taken = taken.any(other => other.tile == moved.tile)
+    if moved.tile != was.tile and is_taken { expect was.blocked_by is not none }
+    if moved.blocked_by is some(cook) {
+      expect was.task != :idle and was.blocked_by is none and moved.tile == was.tile
+      place = if was.task is :dish(id) { destination(dealt.rail.dish(id)) } else { :walk_in }
+      ways = dealt.routes.next_steps(was.tile, place)
+      expect ways.all(tile => taken.any(other => other.tile == tile))
+      blocker = taken.first_where(other => other.cook == cook) else panic("{cook} wasn't there")
+      expect ways.has(blocker.tile)
+      bumped.push(blocker.tile)
+    }
+
+    others[index] = moved
+  }
+
+  expect bumped.all(tile => after.collisions[before.collisions.size..].has(tile))
+}
+
 // The kitchen at the start of its next tick, when the jobs are out and nobody has moved.
 fn with_jobs(take service: Service) -> Service {
   service.hand_out_jobs()
@@ -401,6 +426,7 @@ fn check_night(kitchen: Setup, evening: Night) {
     service.tick()
     check_jobs(before, dealt)
     check_tick(before, service)
+    check_steps(before, dealt, service)
     check_slips(before, dealt, service)
     check_tempers(before, service)
     expect service.now < 10_000
@@ -408,6 +434,7 @@ fn check_night(kitchen: Setup, evening: Night) {
 
   for number, order in evening.orders() {
     served = service.rail.tickets[number]
+    expect served.ordered_at == order.at
     expect served.plates.map(plate => Int(served.dishes[plate.dish].item)).sorted()
       == order.items.map(item => Int(item)).sorted()
     expect served.status == :served(served.plates[served.plates.size - 1].at)
