@@ -38,11 +38,16 @@ fn Dish.carry_from(self) -> Int { @plate_from() + @item.plate }
 // How long the dish takes if nothing holds it up.
 pub fn Dish.total(self) -> Int { @carry_from() + @carry }
 
-pub fn Dish.left(self) -> Int { @total() - @done }
+pub fn Dish.left(self) -> Int {
+  claim result == 1 + @haul + @item.prep + @item.cook + @item.plate + @carry - @done
+
+  @total() - @done
+}
 
 pub fn Dish.stage(self) -> Stage {
   claim (result == :unstarted) == (@done == 0)
   claim (result == :ready) == (@done >= 1 + @haul + @item.prep + @item.cook + @item.plate + @carry)
+  claim (result == :cooking) == (0 <= @done - (1 + @haul + @item.prep) < @item.cook)
 
   if @done == 0 { return :unstarted }
   if @done < @prep_from() { return :hauling }

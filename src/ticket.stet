@@ -37,7 +37,11 @@ pub fn Ticket.new(ordered_at: Int, take dishes: List<Dish>) -> Ticket {
   Ticket { ordered_at, dishes }
 }
 
-pub fn Ticket.is_open(self) -> Bool { @status == :started }
+pub fn Ticket.is_open(self) -> Bool {
+  claim result == (@status == :started)
+
+  @status == :started
+}
 
 // The dish that has the most work left.
 pub fn Ticket.slowest(self) -> Size {
