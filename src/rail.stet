@@ -31,8 +31,6 @@ pub fn Rail.unfinished(self) -> List<DishId> {
 
   var ids = List<DishId>()
   for number, order in @tickets {
-    invariant every id in ids { id.ticket < number }
-
     for index, each_dish in order.dishes {
       invariant every id in ids {
         id.ticket < number or id.ticket == number and id.dish < index

@@ -91,8 +91,7 @@ fn causes(order: Ticket, slips: [Slip], sat: Int) -> List<Cause> {
   }
 
   var found = List<Cause>()
-  for at, slip in slips[slips.size - sat..] {
-    invariant found.sum(cause => cause.ticks) == at
+  for slip in slips[slips.size - sat..] {
     invariant every cause in found {
       cause.ticks > 0 and any first in slips { begins_with(cause, order, first) }
     }

@@ -142,6 +142,7 @@ pub fn Service.tick(edit self) {
   // The stoves go first, so that a dish that's put on one doesn't advance twice in a tick.
   @simmer_pans()
   for index in 0..@workers.size {
+    // No two cooks share a dish, so those who are still to go have had none of this tick's work.
     invariant is_within_a_tick(@rail, @now) and @can_advance_jobs(index)
     invariant @leaves_untended(dealt)
 

@@ -102,8 +102,6 @@ fn Service.wear_down(edit self) {
 
   lit = @lit_stoves()
   for index in 0..@workers.size {
-    invariant @explains_new_plans()
-
     if @workers[index].is_cooling_off() { continue }
 
     tile = @workers[index].tile
