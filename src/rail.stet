@@ -7,6 +7,12 @@ import ./floor
 
 pub type Rail { pub readonly limit: Limit, pub readonly tickets: List<Ticket> = [] }
   claim @tickets.count(each_ticket => each_ticket.is_open()) <= @limit
+  // Orders are started oldest first.
+  claim every number, order in @tickets {
+    every later in number..@tickets.size {
+      if order.status == :queued { @tickets[later].status == :queued }
+    }
+  }
 
 pub fn Rail.new(limit: Limit) -> Rail { Rail { limit } }
 
@@ -95,15 +101,8 @@ pub fn Rail.expedite(edit self, now: Int) {
     if order.is_open() { order.due > now }
   }
 
-  // An order waits only if the limit has been reached, and no later order is started before it.
+  // An order waits only if the limit has been reached.
   claim if @tickets.any(order => order.status == :queued) { @open_count() == @limit }
-  claim every number, order in @tickets {
-    if order.status == :queued {
-      every later in number..@tickets.size {
-        if (old @tickets)[later].status == :queued { @tickets[later].status == :queued }
-      }
-    }
-  }
 
   // The chef cooks nothing, and no order goes back a step.
   claim @tickets.size == old @tickets.size

@@ -123,6 +123,11 @@ pub fn Review.new(dinner: Service) -> Review {
 }
 
 pub fn Review.cold_plates(self) -> List<ColdPlate> {
+  claim result.size == @visits.sum(served => served.cold_plates.size)
+  claim every served in @visits {
+    every cold in served.cold_plates { result.has(cold) }
+  }
+
   @visits.flat_map(served => served.cold_plates)
 }
 

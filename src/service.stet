@@ -34,7 +34,7 @@ pub type Service {
   claim every number, order in @rail.tickets {
     number < @orders.size and holds(order, @orders[number].items)
   }
-  // A cook's job is a dish that needs their hands, and no other cook has it.
+  // A cook's job is a dish that needs their hands.
   claim every person in @workers {
     if person.task is :dish(id) { @rail.needs(id) and @rail.dish(id).stage() != :cooking }
   }
@@ -44,6 +44,7 @@ pub type Service {
       @rail.needs(id) and @setup.covers(person.cook, @rail.dish(id).item.stove)
     }
   }
+  // No two cooks have the same dish.
   claim every index, person in @workers {
     every earlier in 0..index {
       if person.task is :dish(_) { @workers[earlier].task != person.task }
@@ -106,9 +107,12 @@ pub fn Service.is_over(self) -> Bool {
 
 // The chef has been round since the last work was done. This is false only in the middle of a tick.
 pub spec fn Service.is_between_ticks(self) -> Bool {
-  every order in @rail.tickets {
+  (every order in @rail.tickets {
     if order.is_open() { is_planned(order, @now) and order.due > @now }
-  }
+  })
+    and if @rail.tickets.any(order => order.status == :queued) {
+      @rail.open_count() == @setup.limit
+    }
 }
 
 // Every cook who covers the dish's stove is in the walk-in, or on the way there.

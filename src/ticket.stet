@@ -97,6 +97,9 @@ pub fn Ticket.advance(edit self, index: Size, now: Int) {
     @dishes[other].done == before.done + if other == index { 1 } else { 0 }
   }
 
+  claim @plates
+    == old @plates + if @dishes[index].left() == 0 { [Plate { dish: index, at: now }] } else { [] }
+
   @dishes[index].done += 1
   if @dishes[index].stage() == :ready { @plates.push(Plate { dish: index, at: now }) }
 }
