@@ -20,19 +20,38 @@ The starting kitchen earns about three stars on Tuesday, and falls apart by Satu
 stays above four for most of the week.
 
 ## What's proved
-- A table is served only when every dish on its ticket is ready, and it has exactly one plate for
-  each.
-- After every tick, each started table's unstarted dishes are timed to finish with its slowest one.
-  Revising that plan never changes a dish that has been started.
-- No work on a dish is credited to a cook who is in the walk-in or on the way there. Without a cook,
-  only a dish that's cooking in its pan makes progress.
-- No more orders are started at once than the rail's limit.
+Each of these holds for every kitchen and every set of orders, as long as the game doesn't panic.
+
+- **Serving.** A ticket holds just what its table ordered. The table is served as soon as every dish
+  on it is ready and never before, and it gets exactly one plate for each. The night is over just
+  when every table has been served.
+- **The chef.** Between ticks, each started table's unstarted dishes are timed to finish with its
+  slowest one. Revising that plan never changes a dish that has been started.
+- **The walk-in.** No work on a dish is credited to a cook who is in the walk-in or on the way there.
+  If all of a stove's cooks are, its dishes get no further, except those cooking in their pans.
+- **Jobs.** A cook works only on dishes for the stoves that you gave them. No two cooks have the same
+  dish, and nobody works on one that's ready.
+- **The limit.** Service runs in the kitchen that you organized, and no more orders are started at
+  once than its limit. An order that has come in waits only if the limit has been reached, and the
+  oldest is started first.
+- **Cold plates.** The review lists just the plates that waited for over three minutes. There are
+  always enough recorded slips to cover a plate's wait, and its holdups add up to exactly that wait.
+  Each holdup that's listed was recorded for that table.
+- **The rating.** It's the average of the tables' stars, rounded down to a tenth. It's 5.0 just when
+  no plate was cold and no table waited for over 25 minutes.
 
 ## What's only tested
-- That a ticket holds what its table ordered, that the rail gets the limit that you set, and that
-  cooks begin dishes at the chef's times and stand where the work is.
-- That a night ends with every table served, in any kitchen that's allowed to open.
-- That each cold plate's holdups add up to its wait, and really happened.
-- Walking, collisions, tempers, the rating, the screens and the keys.
+The proofs stop at the game's state. That the keys change it as they should, and that the screens
+show it, is only tested. So are these, the first four after every tick of generated nights:
 
-It's checked at run time that no dish is worked on once it's ready, and that every slip has a holdup.
+- That each recorded holdup really happened: a busy cook had another dish, both pans were taken, or
+  heat or collisions sent a cook to the walk-in.
+- That cooks take up the right dish, begin it at the chef's time and stand where the work is, and
+  that a stove never has more than two pans in use.
+- Walking and collisions.
+- Tempers, and when a cook goes to the walk-in and comes back.
+- That a night ends at all, in any kitchen that's allowed to open, and that orders come in on time.
+- How a plate's wait is shared among its holdups, and that it isn't blamed on itself.
+- How many stars a table takes off, and what each night's guests order.
+
+It's checked at run time that every slip has a holdup, and that a cook can reach where they're going.
