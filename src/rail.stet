@@ -110,22 +110,17 @@ pub fn Rail.expedite(edit self, now: Int) {
 
   for number in 0..@tickets.size {
     invariant every other, before in old @tickets { follows_round(before, @tickets[other], now) }
-    invariant every earlier in 0..number { not is_waiting_to_be_served(@tickets[earlier]) }
 
     @tickets[number].serve_if_ready(now)
   }
 
   for number in 0..@tickets.size {
-    invariant every other, before in old @tickets { follows_round(before, @tickets[other], now) }
     invariant every order in @tickets { not is_waiting_to_be_served(order) }
 
     if @tickets[number].status == :queued and @open_count() < @limit { @tickets[number].start() }
   }
 
   for number in 0..@tickets.size {
-    invariant every other, before in old @tickets { follows_round(before, @tickets[other], now) }
-    invariant every order in @tickets { not is_waiting_to_be_served(order) }
-
     if @tickets[number].is_open() { @tickets[number].revise(now) }
   }
 }

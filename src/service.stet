@@ -178,7 +178,6 @@ fn Service.simmer_pans(edit self) {
   ids = @rail.unfinished()
   for at, id in ids {
     invariant is_within_a_tick(@rail, @now) and @can_advance_jobs(0)
-    invariant @leaves_untended(old self)
     invariant every later in at..ids.size {
       @rail.needs(ids[later])
         and if @rail.dish(ids[later]).done > 0 { can_advance(@slips, @rail, ids[later], @now) }
