@@ -122,3 +122,50 @@ test "a plate is never blamed on itself, and each cause has just its own share o
     }
   }
 }
+
+// How long a dish would sit on the pass, if nothing else went wrong.
+fn expected_wait(dinner: Service, number: Size, index: Size) -> Int {
+  order = dinner.rail.tickets[number]
+  food = order.dishes[index]
+  plate = order.plates.first_where(other => other.dish == index)
+  order.due - (plate?.at else (max(dinner.now, food.start) + food.left()))
+}
+
+// Runs the night, and notes for each ticket's dishes the slips that made their waits longer.
+fn watch_waits(edit dinner: Service) -> Map<(Size, Size), List<Slip>> {
+  var harmful = Map<(Size, Size), List<Slip>>()
+  while not dinner.is_over() {
+    before = copy dinner
+    dinner.tick()
+    for slip in dinner.slips[before.slips.size..] {
+      number = slip.id.ticket
+      for index, _ in dinner.rail.tickets[number].dishes {
+        if expected_wait(dinner, number, index) > expected_wait(before, number, index) {
+          harmful.get_or_insert((number, index), []).push(slip)
+        }
+      }
+    }
+  }
+
+  harmful
+}
+
+test "a holdup is blamed only for ticks in which it made the plate's wait longer" {
+  set_time_limit(120s)
+  var dinner = Service.new(scrambled(each(0..12)), Night { seed: 3, day: :saturday }.orders())
+  harmful = watch_waits(edit dinner)
+  for number, served in Review.new(dinner).visits {
+    order = dinner.rail.tickets[number]
+    for index, cold in served.cold_plates {
+      slips = harmful.get((number, order.plates[index].dish)) else panic("something held it up")
+      for cause in cold.causes {
+        times = slips
+          .filter(
+            slip => slip.holdup == cause.holdup and dinner.rail.dish(slip.id).item == cause.item
+          )
+          .map(slip => slip.at)
+        expect times.has(cause.from) and times.count(at => at >= cause.from) == cause.ticks
+      }
+    }
+  }
+}
