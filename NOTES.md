@@ -34,6 +34,8 @@
 - When a dish gets no cook, the review blames a full stove first, unless all of that stove's cooks
   are cooling off. Next it blames a cook who's cooling off, for heat or collisions, whichever did
   more to send them. If they're all busy, it names the first who knows the stove, or else the first.
+- A cold plate is blamed only on ticks in which its table slipped while it went on, or sat on the
+  pass. If its own holdups used up some of that lead, the latest of those ticks are the ones listed.
 - The chef plans as if nothing will go wrong, so waiting for a pan or a cook shows up as a slip.
 - A collision costs the walker a tick and annoys both cooks. They then squeeze onto one tile, which
   annoys them for as long as they share it. Idle cooks wait for the way to clear.

@@ -51,7 +51,7 @@ show it, is only tested. So are these, the first four after every tick of genera
 - Walking and collisions.
 - Tempers, and when a cook goes to the walk-in and comes back.
 - That a night ends at all, in any kitchen that's allowed to open, and that orders come in on time.
-- How a plate's wait is shared among its holdups, and that it isn't blamed on itself.
+- That each holdup that's listed made that plate wait longer, and by how much.
 - How many stars a table takes off, and what each night's guests order.
 
 It's checked at run time that every slip has a holdup, and that a cook can reach where they're going.

@@ -27,7 +27,15 @@ pub data DishId { ticket: Size, dish: Size }
 
 // `haul` is the walk from the shelf to the stove, and `carry` is the walk from there to the pass.
 // `done` counts the ticks of work so far, and `start` is when the chef wants that work to begin.
-pub data Dish { item: Item, haul: Steps, carry: Steps, done: Size = 0, start: Int = 0 }
+// `worked_at` is when the latest of those ticks ended.
+pub data Dish {
+  item: Item,
+  haul: Steps,
+  carry: Steps,
+  done: Size = 0,
+  start: Int = 0,
+  worked_at: Int? = none,
+}
 
 // Taking the ingredients off the shelf is the first tick.
 fn Dish.prep_from(self) -> Int { 1 + @haul }

@@ -10,8 +10,9 @@ pub type Holdup =
   | walking(Cook)     // to the dish, with empty hands
 
 // In the tick that ended at `at`, this dish was its table's slowest and made no progress. So the
-// table is served one tick later for each slip.
-pub data Slip { at: Int, id: DishId, holdup: Holdup }
+// table is served one tick later for each slip. `ahead` lists the table's dishes that will wait a
+// tick longer on the pass for it. One that was stuck too, or that the chef held back, won't.
+pub data Slip { at: Int, id: DishId, holdup: Holdup, ahead: List<Size> }
 
 // Says why each dish that needs a cook didn't get one when the jobs were handed out.
 fn Service.neglected(self) -> Map<DishId, Holdup> {
@@ -46,7 +47,7 @@ fn Service.why_neglected(self, food: Dish) -> Holdup {
 
 // Call this between a tick's work and the chef's round, while `due` is still the old plan.
 fn Service.record_slips(edit self, holdups: Map<DishId, Holdup>) {
-  proved require is_within_a_tick(@rail, @now)
+  proved require @is_within_a_tick()
   claim @explains_new_plans()
 
   for number, order in @rail.tickets {
@@ -61,7 +62,8 @@ fn Service.record_slips(edit self, holdups: Map<DishId, Holdup>) {
     id = DishId { ticket: number, dish: order.slowest() }
     if @now + @rail.dish(id).left() > order.due {
       holdup = holdups.get(id) else panic("a dish that's needed either advances or is held up")
-      @slips.push(Slip { at: @now, id, holdup })
+      @slips.push(Slip { at: @now, id, holdup, ahead: order.keeping_up(@now) })
+      prove @explains_table(number, order.due + 1)
     }
   }
 }

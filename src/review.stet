@@ -72,7 +72,7 @@ pub fn visit(dinner: Service, number: Size) -> Visit? {
   :served(served_at) = order.status else return none
   cold_plates = order.plates.filter(plate => is_cold(served_at - plate.at)).map(plate => {
     sat = served_at - plate.at
-    slips = dinner.slips.filter(slip => slip.id.ticket == number and slip.id.dish != plate.dish)
+    slips = dinner.slips.filter(slip => slip.id.ticket == number and slip.ahead.has(plate.dish))
     item = order.dishes[plate.dish].item
     ColdPlate { ticket: number, item, ready_at: plate.at, sat, causes: causes(order, slips, sat) }
   })
@@ -80,9 +80,9 @@ pub fn visit(dinner: Service, number: Size) -> Visit? {
   Visit { wait: served_at - order.ordered_at, plates: order.plates.size, cold_plates }
 }
 
-// A dish begins in step with its table, and gets a tick ahead only when another dish slips. So a
-// plate that sat for n ticks is explained by the last n slips of the others. The chef made up for
-// any earlier ones by starting it later, or else it lost that time itself.
+// A dish begins in step with its table, and gets a tick ahead at each of these `slips`. So a plate
+// that sat for n ticks is explained by the last n of them. If there are more, its own holdups used
+// up the rest of its lead.
 fn causes(order: Ticket, slips: [Slip], sat: Int) -> List<Cause> {
   proved require 0 <= sat <= slips.size
   claim result.sum(cause => cause.ticks) == sat

@@ -102,27 +102,6 @@ test "every cold plate is traced to slips that came after it was started" (
   }
 }
 
-test "a plate is never blamed on itself, and each cause has just its own share of the wait" {
-  set_time_limit(120s)
-  var dinner = Service.new(scrambled(each(0..12)), Night { seed: 3, day: :saturday }.orders())
-  dinner.run_to_close()
-  for number, served in Review.new(dinner).visits {
-    order = dinner.rail.tickets[number]
-    for index, cold in served.cold_plates {
-      // Plates are listed as they came up, so the cold ones are the first.
-      own = order.plates[index].dish
-      var ticks = Map<(Item, Holdup), Int>(), counted = 0
-      for _, slip in reverse dinner.slips {
-        if slip.id.ticket != number or slip.id.dish == own or counted == cold.sat { continue }
-        ticks.increment((order.dishes[slip.id.dish].item, slip.holdup))
-        counted += 1
-      }
-
-      expect Map.of(cold.causes, cause => ((cause.item, cause.holdup), cause.ticks)) == ticks
-    }
-  }
-}
-
 // How long a dish would sit on the pass, if nothing else went wrong.
 fn expected_wait(dinner: Service, number: Size, index: Size) -> Int {
   order = dinner.rail.tickets[number]
@@ -159,7 +138,8 @@ test "a holdup is blamed only for ticks in which it made the plate's wait longer
     for index, cold in served.cold_plates {
       slips = harmful.get((number, order.plates[index].dish)) else panic("something held it up")
       for cause in cold.causes {
-        times = slips
+        // If the plate was held up itself, there are more slips than it sat for. The latest count.
+        times = slips.last_items(cold.sat)
           .filter(
             slip => slip.holdup == cause.holdup and dinner.rail.dish(slip.id).item == cause.item
           )

@@ -147,7 +147,7 @@ pub fn Service.tick(edit self) {
   @simmer_pans()
   for index in 0..@workers.size {
     // No two cooks share a dish, so those who are still to go have had none of this tick's work.
-    invariant is_within_a_tick(@rail, @now) and @can_advance_jobs(index)
+    invariant @is_within_a_tick() and @can_advance_jobs(index)
     invariant @leaves_untended(dealt)
 
     @take_turn(index, edit holdups)
@@ -167,17 +167,17 @@ pub fn Service.run_to_close(edit self) {
 }
 
 fn Service.simmer_pans(edit self) {
-  proved require is_within_a_tick(@rail, @now) and @can_advance_jobs(0)
+  proved require @is_within_a_tick() and @can_advance_jobs(0)
   proved require every id: DishId {
     if @rail.needs(id) and @rail.dish(id).done > 0 { can_advance(@slips, @rail, id, @now) }
   }
 
-  claim is_within_a_tick(@rail, @now) and @can_advance_jobs(0)
+  claim @is_within_a_tick() and @can_advance_jobs(0)
   claim @leaves_untended(old self)
 
   ids = @rail.unfinished()
   for at, id in ids {
-    invariant is_within_a_tick(@rail, @now) and @can_advance_jobs(0)
+    invariant @is_within_a_tick() and @can_advance_jobs(0)
     invariant every later in at..ids.size {
       @rail.needs(ids[later])
         and if @rail.dish(ids[later]).done > 0 { can_advance(@slips, @rail, ids[later], @now) }

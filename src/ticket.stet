@@ -51,6 +51,20 @@ pub fn Ticket.slowest(self) -> Size {
   @dishes.find_max_by(dish => dish.left()) else panic("a table orders at least one dish")
 }
 
+// The dishes that lost no time in the tick that ended at `now`: they were worked on, or are ready.
+pub fn Ticket.keeping_up(self, now: Int) -> List<Size> {
+  claim every index, dish in @dishes {
+    result.has(index) == (dish.worked_at == now or dish.stage() == :ready)
+  }
+
+  var found = List<Size>()
+  for index, dish in @dishes {
+    if dish.worked_at == now or dish.stage() == :ready { found.push(index) }
+  }
+
+  found
+}
+
 // The table is due just when its slowest dish can be ready, and each unstarted dish is set to begin
 // so that it's ready then too.
 pub spec fn is_planned(ticket: Ticket, now: Int) -> Bool {
@@ -101,6 +115,7 @@ pub fn Ticket.advance(edit self, index: Size, now: Int) {
     == old @plates + if @dishes[index].left() == 0 { [Plate { dish: index, at: now }] } else { [] }
 
   @dishes[index].done += 1
+  @dishes[index].worked_at = now
   if @dishes[index].stage() == :ready { @plates.push(Plate { dish: index, at: now }) }
 }
 

@@ -15,8 +15,8 @@ spec fn Service.leaves_untended(self, before: Service) -> Bool {
 }
 
 fn Service.take_turn(edit self, index: Size, edit holdups: Map<DishId, Holdup>) {
-  proved require is_within_a_tick(@rail, @now) and @can_advance_jobs(index)
-  claim is_within_a_tick(@rail, @now) and @can_advance_jobs(index + 1)
+  proved require @is_within_a_tick() and @can_advance_jobs(index)
+  claim @is_within_a_tick() and @can_advance_jobs(index + 1)
   claim @leaves_untended(old self)
 
   // A cook who's cooling off changes no dish, and can't go straight to a job.
@@ -39,8 +39,8 @@ fn Service.take_turn(edit self, index: Size, edit holdups: Map<DishId, Holdup>) 
 // Works on a dish, or returns what prevented that.
 fn Service.attend(edit self, index: Size, id: DishId) -> Holdup? {
   proved require index < @workers.size and @workers[index].task == :dish(id)
-  proved require is_within_a_tick(@rail, @now) and @can_advance_jobs(index)
-  claim is_within_a_tick(@rail, @now) and @can_advance_jobs(index + 1)
+  proved require @is_within_a_tick() and @can_advance_jobs(index)
+  claim @is_within_a_tick() and @can_advance_jobs(index + 1)
   claim @leaves_untended(old self)
 
   food = @rail.dish(id)

@@ -6,14 +6,14 @@
 // that.
 part of service
 
-// How many ticks a table has lost to its other dishes.
-pub spec fn slips_of_others(slips: [Slip], number: Int, index: Int) -> Int {
-  slips.count(slip => slip.id.ticket == number and slip.id.dish != index)
+// How many ticks a dish has gained on its table.
+pub spec fn ticks_gained(slips: [Slip], number: Int, index: Int) -> Int {
+  slips.count(slip => slip.id.ticket == number and slip.ahead.has(index))
 }
 
 // If a table's last plate comes at `end`, no plate on the pass waits longer than the slips explain.
 pub spec fn explains_plates(slips: [Slip], number: Int, order: Ticket, end: Int) -> Bool {
-  every plate in order.plates { end - plate.at <= slips_of_others(slips, number, plate.dish) }
+  every plate in order.plates { end - plate.at <= ticks_gained(slips, number, plate.dish) }
 }
 
 // The same will be true of this dish, even if it's worked on in every tick after `now`.
@@ -26,7 +26,7 @@ spec fn explains_dish(
   end: Int,
 ) -> Bool {
   0 <= index < order.dishes.size
-    and end - (now + order.dishes[index].left()) <= slips_of_others(slips, number, index)
+    and end - (now + order.dishes[index].left()) <= ticks_gained(slips, number, index)
 }
 
 // That goes for all that a table has on the pass, has started, or has a cook on the way to start.
@@ -74,11 +74,22 @@ spec fn Service.can_advance_jobs(self, first: Int) -> Bool {
   }
 }
 
-// In the middle of a tick, one slip is the most that any table can need.
-spec fn is_within_a_tick(rail: Rail, now: Int) -> Bool {
-  every order in rail.tickets {
+// In the middle of a tick, one slip is the most that any table can need. A dish that hasn't had
+// this tick's work won't need that one.
+spec fn Service.is_within_a_tick(self) -> Bool {
+  (every order in @rail.tickets {
     if order.is_open() {
-      now <= order.due and every food in order.dishes { now + food.left() <= order.due + 1 }
+      @now <= order.due and every food in order.dishes { @now + food.left() <= order.due + 1 }
     }
-  }
+  })
+    and (every id: DishId {
+      if @rail.needs(id) and @rail.dish(id).done > 0 and @rail.dish(id).worked_at != @now {
+        can_advance(@slips, @rail, id, @now)
+      }
+    })
+    and every person in @workers {
+      if person.task is :dish(id) and @rail.needs(id) and @rail.dish(id).worked_at != @now {
+        can_advance(@slips, @rail, id, @now)
+      }
+    }
 }
