@@ -141,3 +141,12 @@ test "settling down doesn't change what's to blame" {
   expect bo.temper() == 70 + 28 - 60 and bo.grievance == :heat
   expect ada.temper() == 35 + 64 - 60 and ada.grievance == :collisions
 }
+
+test "settling down a point at a time doesn't either" {
+  var bo = Worker.new(:bo, floor.door)
+  bo.feel_heat(33)
+  bo.feel_bump()
+  for _ in 0..20 { bo.feel_heat(2) }
+  bo.storm_off()
+  expect bo.temper() == 42 + 28 - 20 and bo.grievance == :heat
+}
