@@ -11,6 +11,9 @@ pub const bearable_heat = 3
 const bump_points = 40
 const elbow_points = 8
 
+// A temper often settles by a single point, so its causes' shares of that need a finer unit.
+const grains_per_point = 1_000_000
+
 // A cook who is `storming` is on the way to the walk-in, and one who is `cooling` is inside it.
 pub type Task = idle | dish(DishId) | storming | cooling
 
@@ -20,9 +23,9 @@ pub type Worker {
   pub readonly cook: Cook,
   pub readonly tile: Tile,
   pub readonly task: Task = :idle,
-  // A temper is kept in two parts, so that the review can say what wore a cook down.
-  heat_temper: Size = 0,
-  bump_temper: Size = 0,
+  points: Size = 0,
+  // How much of that temper came from the heat. The rest came from collisions.
+  heat_grains: Size = 0,
   // What did the most to send them to the walk-in, the last time that they went.
   pub readonly grievance: Grievance = :heat,
   // Who they've just run into. They squeeze past on their next step.
@@ -31,7 +34,7 @@ pub type Worker {
 
 pub fn Worker.new(cook: Cook, tile: Tile) -> Worker { Worker { cook, tile } }
 
-pub fn Worker.temper(self) -> Int { @heat_temper + @bump_temper }
+pub fn Worker.temper(self) -> Int { @points }
 
 pub fn Worker.is_cooling_off(self) -> Bool {
   claim result == (@task == :storming or @task == :cooling)
@@ -54,15 +57,17 @@ pub fn Worker.finish_job(edit self) {
 // Mild heat lets a temper settle, and anything more raises it.
 pub fn Worker.feel_heat(edit self, heat: Int) {
   if heat > bearable_heat {
-    @heat_temper += (heat - bearable_heat) * @cook.heat_percent / 100
+    rise = (heat - bearable_heat) * @cook.heat_percent / 100
+    @points += rise
+    @heat_grains += rise * grains_per_point
   } else {
     @calm_down(bearable_heat - heat)
   }
 }
 
-pub fn Worker.feel_bump(edit self) { @bump_temper += bump_points * @cook.bump_percent / 100 }
+pub fn Worker.feel_bump(edit self) { @points += bump_points * @cook.bump_percent / 100 }
 
-pub fn Worker.feel_elbow(edit self) { @bump_temper += elbow_points * @cook.bump_percent / 100 }
+pub fn Worker.feel_elbow(edit self) { @points += elbow_points * @cook.bump_percent / 100 }
 
 pub fn Worker.run_into(edit self, other: Cook) {
   @blocked_by = other
@@ -75,11 +80,10 @@ pub fn Worker.step_to(edit self, tile: Tile) {
 }
 
 // Both parts of the temper shrink in proportion.
-fn Worker.calm_down(edit self, points: Size) {
-  before = @temper()
-  after = max(before - points, 0)
-  @heat_temper = if after == 0 { 0 } else { @heat_temper * after / before }
-  @bump_temper = after - @heat_temper
+fn Worker.calm_down(edit self, relief: Size) {
+  after = max(@points - relief, 0)
+  @heat_grains = if after == 0 { 0 } else { @heat_grains * after / @points }
+  @points = after
 }
 
 // Drops any job, which another cook of that station can then pick up.
@@ -87,7 +91,7 @@ pub fn Worker.storm_off(edit self) {
   claim @is_cooling_off()
 
   @task = :storming
-  @grievance = if @bump_temper > @heat_temper { :collisions } else { :heat }
+  @grievance = if 2 * @heat_grains < @points * grains_per_point { :collisions } else { :heat }
   @blocked_by = none
 }
 
