@@ -103,6 +103,13 @@ test "two cooks are annoyed for as long as they share a tile" {
   expect service.workers.map(other => other.temper()) == [0, 50 - 27, 90 - 27, 0]
 }
 
+test "the oven alone is hot enough to wear its cook down" {
+  var service = rush(alone(each(Cook.all)), [[:chicken]])
+  while service.rail.tickets[0].dishes[0].stage() != :plating { service.tick() }
+  expect service.setup.layout.heat(service.workers[0].tile, service.lit_stoves()) == 4
+  expect service.workers[0].temper() > 0
+}
+
 // Runs until Bo, who hates heat and has the middle of the hot line, has had enough.
 fn until_bo_storms_off(take setup: Setup) -> Service {
   var service = rush(setup, List.filled(6, [:risotto, :ribeye, :chicken]))
