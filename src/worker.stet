@@ -56,6 +56,8 @@ pub fn Worker.finish_job(edit self) {
 
 // Mild heat lets a temper settle, and anything more raises it.
 pub fn Worker.feel_heat(edit self, heat: Int) {
+  claim (@temper() > old @temper()) == (heat > 3)
+
   if heat > bearable_heat {
     rise = (heat - bearable_heat) * @cook.heat_percent / 100
     @points += rise
@@ -65,9 +67,17 @@ pub fn Worker.feel_heat(edit self, heat: Int) {
   }
 }
 
-pub fn Worker.feel_bump(edit self) { @points += bump_points * @cook.bump_percent / 100 }
+pub fn Worker.feel_bump(edit self) {
+  claim @temper() > old @temper()
 
-pub fn Worker.feel_elbow(edit self) { @points += elbow_points * @cook.bump_percent / 100 }
+  @points += bump_points * @cook.bump_percent / 100
+}
+
+pub fn Worker.feel_elbow(edit self) {
+  claim @temper() > old @temper()
+
+  @points += elbow_points * @cook.bump_percent / 100
+}
 
 pub fn Worker.run_into(edit self, other: Cook) {
   @blocked_by = other
