@@ -161,6 +161,7 @@ test "watching a night to its end gives the same review as skipping it" {
 
 test "the arrows reach every cold plate, and each shows its own holdup" {
   var player = Player.new()
+  while player.app.tonight.day != :saturday { player.app.next_night() }
   _ = player.press("\rs{up}")
   plates = player.report().cold_plates()
   expect plates.size > 7

@@ -59,7 +59,7 @@ pub fn Worker.feel_heat(edit self, heat: Int) {
   claim (@temper() > old @temper()) == (heat > 3)
 
   if heat > bearable_heat {
-    rise = (heat - bearable_heat) * @cook.heat_percent / 100
+    rise = max((heat - bearable_heat) * @cook.heat_percent / 100, 1)
     @points += rise
     @heat_grains += rise * grains_per_point
   } else {
