@@ -128,6 +128,14 @@ test "a cook who boils over goes to the walk-in, and comes back calm" {
   expect service.now - entered >= 20 and service.workers[1].temper() < 50
 }
 
+test "a cook who boils over with full hands still goes, even if it's cool at the pass" {
+  var service = Service.new(Setup.new(), Night { seed: 25 }.orders())
+  while service.worker(:dot).temper() < worker.boiling_point { service.tick() }
+  :dish(id) = service.worker(:dot).task else panic("Dot is holding a dish")
+  while service.rail.dish(id).is_in_hand() { service.tick() }
+  expect service.worker(:dot).task == :storming
+}
+
 test "a station stops while its only cook is away, and goes on if it has another" {
   has_backup = each(false, true)
   var staffed = Setup.new()
