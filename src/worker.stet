@@ -31,6 +31,10 @@ pub type Worker {
   // Who they've just run into. They squeeze past on their next step.
   pub readonly blocked_by: Cook? = none,
 }
+  // Once a cook has boiled over, only the walk-in calms them.
+  claim every pub method {
+    if old @points >= boiling_point and old @task != :cooling { @points >= boiling_point }
+  }
 
 pub fn Worker.new(cook: Cook, tile: Tile) -> Worker { Worker { cook, tile } }
 
@@ -108,6 +112,8 @@ pub fn Worker.storm_off(edit self) {
 pub fn Worker.enter_walk_in(edit self) { @task = :cooling }
 
 pub fn Worker.cool_down(edit self) {
+  proved require @task == :cooling
+
   // Nobody comes back before they're calm.
   claim @task == if @temper() == 0 { :idle } else { old @task }
 
