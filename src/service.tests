@@ -363,7 +363,7 @@ fn expected_temper(was: Worker, after: Service, bumps: Int) -> Int {
   )
   excess = after.setup.layout.heat(person.tile, lit) - 3
   change = if excess > 0 { max(excess * was.cook.heat_percent / 100, 1) } else { excess }
-  temper = max(temper + change, 0)
+  if change > 0 or temper < 1000 { temper = max(temper + change, 0) }
 
   crowd = after.workers.count(other => other.tile == person.tile and other.task != :cooling)
   if crowd > 1 { temper + 8 * was.cook.bump_percent / 100 } else { temper }

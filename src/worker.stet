@@ -58,7 +58,7 @@ pub fn Worker.finish_job(edit self) {
   @task = :idle
 }
 
-// Mild heat lets a temper settle, and anything more raises it.
+// Mild heat lets a temper settle, unless it has boiled over, and anything more raises it.
 pub fn Worker.feel_heat(edit self, heat: Int) {
   claim (@temper() > old @temper()) == (heat > 3)
 
@@ -66,7 +66,7 @@ pub fn Worker.feel_heat(edit self, heat: Int) {
     rise = max((heat - bearable_heat) * @cook.heat_percent / 100, 1)
     @points += rise
     @heat_grains += rise * grains_per_point
-  } else {
+  } else if @points < boiling_point {
     @calm_down(bearable_heat - heat)
   }
 }
