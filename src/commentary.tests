@@ -17,3 +17,12 @@ test "on a rough night, the chef holds dishes back and cooks boil over" {
   expect lines.has("Chef: Hold T2's mussels!") and lines.has("Bo: I'm roasting! Walk-in!")
   expect lines.has("Ada: Out of my way! Walk-in!")
 }
+
+test "the chef doesn't hold a dish that's due to begin" {
+  var dinner = rush(Setup.new(), [[:ribeye, :calamari, :mussels], [:burger, :ravioli, :risotto]])
+  for _ in 0..52 { dinner.tick() }
+  expect dinner.rail.tickets[0].dishes[2].start == 52
+  dinner.tick()
+  expect not remarks(dinner)
+    .has(Remark { at: 52, text: "Chef: Hold T1's mussels!", tone: :warning })
+}
