@@ -1,4 +1,4 @@
-import ./kitchens { rush }
+import ./kitchens { rush, scrambled }
 import ./setup { Setup }
 import ./dish
 
@@ -25,4 +25,29 @@ test "the chef doesn't hold a dish that's due to begin" {
   dinner.tick()
   expect not remarks(dinner)
     .has(Remark { at: 52, text: "Chef: Hold T1's mussels!", tone: :warning })
+}
+
+test "what's been said never changes, and the chef holds only a dish that can wait" {
+  set_time_limit(120s)
+  seed = each(0..20)
+  var dinner = Service.new(scrambled(seed), night.Night { seed: u64(seed) }.orders())
+  var earlier = remarks(dinner)
+  while not dinner.is_over() {
+    dinner.tick()
+    later = remarks(dinner)
+    expect later.filter(remark => remark.at < dinner.now) == earlier
+
+    var holds = List<Text>()
+    for number, order in dinner.rail.tickets {
+      for food in order.dishes.filter(food => food.start > dinner.now) {
+        holds.push("Chef: Hold T{number + 1}'s {food.item.name}!")
+      }
+    }
+
+    for remark in later[earlier.size..] {
+      if remark.text.starts_with("Chef:") { expect holds.has(remark.text) }
+    }
+
+    earlier = later
+  }
 }
