@@ -47,13 +47,15 @@ pub fn remarks(dinner: Service) -> List<Remark> {
 
 // The chef revises after every slip, but only speaks up for each two minutes that a table loses.
 fn chef_calls(dinner: Service, number: Size) -> List<Remark> {
+  order = dinner.rail.tickets[number]
+  slips = dinner.slips.filter(slip => slip.id.ticket == number)
   var calls = List<Remark>()
-  for index, slip in dinner.slips.filter(slip => slip.id.ticket == number) {
+  for index, slip in slips {
     if (index + 1) % (2 * ticks_per_minute) != 0 { continue }
 
-    held = dinner.rail.tickets[number].dishes.first_where(
-      food => food.start > slip.at and food.total() < dinner.rail.dish(slip.id).total()
-    )
+    // Go by the plan as it was then. Each later slip has put it back by a tick.
+    due = order.due - (slips.size - 1 - index)
+    held = order.dishes.first_where(food => food.start > slip.at and due - food.total() > slip.at)
     if held is some(food) {
       calls.push(Remark {
         at: slip.at,
