@@ -7,6 +7,10 @@
   abandon a night, change the kitchen and run the same orders again.
 - Does a pan stop cooking when its cook leaves? Here it goes on by itself, but fetching, prepping,
   plating and carrying all need a cook.
+- Should an older table's dishes come first? Here cooks start the longest dish of any started table,
+  so with few cooks and a high limit, an early table's quick dish can wait for most of the night.
+- Should the review's advice fit the kitchen? Here it goes by the holdup alone, so it can ask for a
+  second cook on a stove that has two, or for fewer orders when the limit is 1.
 
 ## Rules that must always hold
 1. A table is served only when every dish on its ticket is ready, and gets each dish exactly once.

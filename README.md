@@ -29,6 +29,8 @@ Each of these holds for every kitchen and every set of orders, as long as the ga
   slowest one. Revising that plan never changes a dish that has been started.
 - **The walk-in.** No work on a dish is credited to a cook who is in the walk-in or on the way there.
   If all of a stove's cooks are, its dishes get no further, except those cooking in their pans.
+- **Tempers.** Any cook's temper rises when they feel a bump, or heat of over 3°. Once they've boiled
+  over, only the walk-in calms them.
 - **Jobs.** A cook works only on dishes for the stoves that you gave them. No two cooks have the same
   dish, and nobody works on one that's ready.
 - **The limit.** Service runs in the kitchen that you organized, and no more orders are started at
@@ -49,7 +51,7 @@ show it, is only tested. So are these, the first four after every tick of genera
 - That cooks take up the right dish, begin it at the chef's time and stand where the work is, and
   that a stove never has more than two pans in use.
 - Walking and collisions.
-- Tempers, and when a cook goes to the walk-in and comes back.
+- Which heat and bumps a cook feels, how much each adds, and when they go to the walk-in and come back.
 - That a night ends at all, in any kitchen that's allowed to open, and that orders come in on time.
 - That each holdup that's listed made that plate wait longer, and by how much.
 - How many stars a table takes off, and what each night's guests order.
