@@ -1,14 +1,6 @@
 # Notes
 
 ## Open questions about the spec
-- Does the limit on "orders" count tables or dishes? Here an order is one table's whole ticket, and
-  it counts from when the chef starts it until it's served.
-- Can the kitchen be changed during service? Here it can't, since service "runs by itself". You can
-  abandon a night, change the kitchen and run the same orders again.
-- Does a pan stop cooking when its cook leaves? Here it goes on by itself, but fetching, prepping,
-  plating and carrying all need a cook.
-- Should an older table's dishes come first? Here cooks start the longest dish of any started table,
-  so with few cooks and a high limit, an early table's quick dish can wait for most of the night.
 - Should the review's advice fit the kitchen? Here it goes by the holdup alone, so it can ask for a
   second cook on a stove that has two, or for fewer orders when the limit is 1.
 
@@ -20,6 +12,8 @@
 4. No more orders are started at once than the limit that I set.
 5. The review traces every cold plate to something that really held its table up.
 6. If the kitchen is allowed to open, the night ends with every table served.
+7. A cook is never sent to start a dish while an older table's dish, on a stove that they cover, is
+   left waiting with its start time come and a pan free.
 
 ## Other rules
 - A night has 9 tables on Tuesday, rising to 14 on Saturday, seated from six to seven. Then a new week
@@ -28,13 +22,23 @@
 - A plate is cold after more than 3 minutes on the pass. It's still served, and never remade.
 - A table gives 5 stars, less 2 for each cold plate, and less 1 for each 4 minutes or part of that
   beyond a 25-minute wait, down to 1. The night's rating is the average, rounded down to a tenth.
+- An order is one table's whole ticket. It counts toward the limit from when the chef starts it until
+  it's served.
 - The limit is from 1 to 10, which is the number of pans. Waiting orders are started oldest first.
 - The kitchen can't open until every stove has a cook, and there's a way from the walk-in to the pass
   and to the front of every station. No station can stand at the walk-in's door or the pass.
+- The kitchen can't be changed during service. You can abandon a night, change the kitchen and run
+  the same orders again.
 - A cook can cover any number of stoves, and one who covers none has the night off. A cook who
   doesn't know a stove preps and plates there at half speed, and is only used if nobody who knows it
   is free.
-- Cooks see to food that's on a stove before they start more, and start the longest dish first.
+- A pan cooks on without its cook, but fetching, prepping, plating and carrying all need one.
+- Cooks see to dishes that have been started before they start more, and take the one with the most
+  work left first, whatever its table.
+- Of the unstarted dishes whose time has come, the oldest table's go first, which is the one with the
+  lowest number. Within a table the longest goes first, and ties go in the ticket's order.
+- An older table holds nothing in reserve. If its dish isn't due to start, or has no free pan or no
+  free cook, a younger table's may start. A cook never drops a job for an older table's dish.
 - When a dish gets no cook, the review blames a full stove first, unless all of that stove's cooks
   are cooling off. Next it blames a cook who's cooling off, for heat or collisions, whichever did
   more to send them. If they're all busy, it names the first who knows the stove, or else the first.
