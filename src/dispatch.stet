@@ -55,9 +55,17 @@ fn Service.free_worker(self, id: DishId) -> Size? {
     .first()
 }
 
-// Food that's already on a stove goes first, and then the dish that has the most work left,
-// whatever its table. So started orders compete, which is what the limit is for.
-//
+// The lowest goes first. Started dishes come first, whatever their tables, and then the unstarted
+// ones, from the oldest table on. After that, it's whichever has the most work left.
+fn Service.priority(self, id: DishId) -> (Bool, Int, Int) {
+  food = @rail.dish(id)
+  if food.stage() == :unstarted {
+    (true, id.ticket, -food.left())
+  } else {
+    (false, 0, -food.left())
+  }
+}
+
 // A job is handed out only once it's needed. A cook who was tied to a later one could wait forever
 // for a start that keeps slipping because they're waiting.
 fn Service.hand_out_jobs(edit self) {
@@ -69,8 +77,7 @@ fn Service.hand_out_jobs(edit self) {
     @workers[index].cook == before.cook and (before.task == :idle or @workers[index] == before)
   }
 
-  jobs = @rail.unfinished()
-    .sorted_by(id => (@rail.dish(id).stage() == :unstarted, -@rail.dish(id).left()))
+  jobs = @rail.unfinished().sorted_by(id => @priority(id))
   for id in jobs {
     if @needed_in(@rail.dish(id)) <= 0 and @free_worker(id) is some(index) {
       @workers[index].take_job(id)

@@ -55,9 +55,25 @@ fn jobs_of(cook: Cook, take service: Service) -> List<Item> {
   jobs
 }
 
-test "a cook starts the longest dish first, whichever table ordered it" {
+test "a cook starts the oldest table's dish first, however short it is" {
   jobs = jobs_of(:ada, rush(alone(:ada), [[:burger], [:chicken], [:mussels], [:ribeye]]))
-  expect jobs[..4] == [:chicken, :ribeye, :burger, :mussels]
+  expect jobs[..4] == [:burger, :chicken, :mussels, :ribeye]
+}
+
+test "an older table's dish holds nothing up before its time has come" {
+  jobs = jobs_of(:ada, rush(alone(:ada), [[:mussels, :chicken], [:burger]]))
+  expect jobs[..2] == [:chicken, :burger]
+}
+
+test "nor does it while it has no pan" {
+  jobs = jobs_of(:ada, rush(alone(:ada), [[:ribeye], [:ribeye], [:burger], [:mussels]]))
+  expect jobs[..3] == [:ribeye, :ribeye, :mussels]
+}
+
+test "nor while it has no cook" {
+  dealt = with_jobs(rush(Setup.new(), [[:calamari], [:mussels], [:burger]]))
+  expect dealt.worker(:cruz).task == :dish(DishId { ticket: 0, dish: 0 })
+  expect dealt.worker(:ada).task == :dish(DishId { ticket: 2, dish: 0 })
 }
 
 test "a cook plates what's on a stove before starting a longer dish" {
@@ -242,10 +258,17 @@ fn Service.is_needed(self, id: DishId) -> Bool {
     and (food.done > 0 or food.start <= @now)
 }
 
-// Food that's on a stove comes before food that isn't, and then whichever has more work left.
-fn is_more_urgent(food: Dish, other: Dish) -> Bool {
-  if (food.done > 0) != (other.done > 0) { food.done > 0 } else { food.left() > other.left() }
+// Started dishes come before unstarted ones, of which the oldest table's come first. Then it's
+// whichever has more work left, and then whichever is earlier on the rail.
+fn Service.is_more_urgent(self, id: DishId, rival: DishId) -> Bool {
+  (food, other) = (@rail.dish(id), @rail.dish(rival))
+  if (food.done > 0) != (other.done > 0) { return food.done > 0 }
+  if food.done == 0 and id.ticket != rival.ticket { return id.ticket < rival.ticket }
+  if food.left() != other.left() { return food.left() > other.left() }
+  (id.ticket, id.dish) < (rival.ticket, rival.dish)
 }
+
+fn Service.stove_of(self, id: DishId) -> Station { @rail.dish(id).item.stove }
 
 // Jobs go to the right cooks, and no cook passes over a dish that they should have taken.
 fn check_jobs(before: Service, dealt: Service) {
@@ -257,10 +280,10 @@ fn check_jobs(before: Service, dealt: Service) {
       continue
     }
 
-    passed_over = waiting
-      .map(id => dealt.rail.dish(id))
-      .filter(other => dealt.setup.covers(person.cook, other.item.stove))
-    possible = passed_over.filter(other => other.done > 0 or dealt.pans_taken(other.item.stove) < 2)
+    passed_over = waiting.filter(id => dealt.setup.covers(person.cook, dealt.stove_of(id)))
+    possible = passed_over.filter(
+      id => dealt.rail.dish(id).done > 0 or dealt.pans_taken(dealt.stove_of(id)) < 2
+    )
     :dish(job) = person.task else {
       expect person.task == :idle and possible.is_empty()
       continue
@@ -272,8 +295,8 @@ fn check_jobs(before: Service, dealt: Service) {
     expect dealt.workers.count(other => other.task == :dish(job)) == 1
 
     // A dish for the same stove could have had the pan that this one took.
-    rivals = possible + passed_over.filter(other => food.done == 0 and other.item.stove == stove)
-    expect not rivals.any(other => is_more_urgent(other, food))
+    rivals = possible + passed_over.filter(id => food.done == 0 and dealt.stove_of(id) == stove)
+    expect not rivals.any(id => dealt.is_more_urgent(id, job))
     if not person.cook.knows(stove) {
       free = dealt.workers.filter(other => other.task == :idle).map(other => other.cook)
       expect not free.any(cook => dealt.setup.covers(cook, stove) and cook.knows(stove))

@@ -13,8 +13,8 @@ const right = "\x1b[C"
 
 type Player { app: App, session: ui.Session }
 
-fn Player.new() -> Player {
-  Player { app: App.new(1), session: ui.Session.new((80, 24)) }
+fn Player.new(seed: u64 = 1) -> Player {
+  Player { app: App.new(seed), session: ui.Session.new((80, 24)) }
 }
 
 fn Player.screen(edit self) -> Text {
@@ -51,6 +51,17 @@ fn Player.dinner(self) -> service.Service {
 fn Player.report(self) -> review.Review {
   :reviewing(report) = @app.phase else panic("the night isn't over")
   report
+}
+
+// Selects a cold plate, such as "T7's salmon", and returns the review's screen.
+fn Player.select(edit self, plate: Str) -> Text {
+  var screen = @press(up.repeat(@app.selected_plate))
+  for _ in @report().cold_plates() {
+    if screen.contains("{plate} was up at") { return screen }
+    screen = @press(down)
+  }
+
+  panic("{plate} wasn't cold")
 }
 
 test "keys pick, move and turn a station" {
@@ -267,4 +278,25 @@ test "a plate on the pass is shown as cold after three minutes, and is served th
 
   while player.dinner().rail.tickets[2].is_open() { player.app.tick() }
   expect player.screen().contains("T3 served, 2 cold")
+}
+
+// Each table's wait, as the review shows it.
+fn waits_on(screen: Str) -> Text { screen.lines()[6].words().list()[1..].join(" ") }
+
+test "a table's quick last dish doesn't lose its turn to later tables" {
+  var player = Player.new(7)
+  screen = player.press("\rs")
+  expect screen.contains("☆ 2.5") and screen.contains("12 of 30 plates cold")
+  expect waits_on(screen) == "13m 15m 16m 9m 29m 7m 19m 16m 24m"
+  salmon = player.select("T7's salmon")
+  expect salmon.contains("sat for 6m30:")
+  expect salmon.contains("Put another cook on the pots, or start fewer orders at once.")
+}
+
+test "a lone cook with a limit of 10 doesn't keep the first table waiting all night" {
+  var player = Player.new(7)
+  screen = player.press("2ab3ad4ac5ac+++++\rs")
+  expect screen.contains("18 of 30 plates cold")
+  expect waits_on(screen) == "23m 26m 28m 36m 44m 40m 48m 57m 66m"
+  expect player.select("T1's ribeye").contains("sat for 10m10:")
 }
