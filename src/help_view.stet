@@ -19,7 +19,7 @@ pub fn draw(edit frame: Frame) {
     ),
     (
       "A dish",
-      "A cook fetches it from the shelf and preps it in one of a stove's two pans. It cooks by itself, and then needs a cook to plate it and carry it to the pass. Idle cooks wait at their first station.",
+      "A cook fetches it from the shelf and preps it in one of a stove's two pans. It cooks by itself, and then needs a cook to plate it and carry it to the pass. Cooks start the oldest table's dishes first. Idle cooks wait at their first station.",
     ),
     (
       "Tempers",

@@ -215,6 +215,13 @@ test "? shows the rules, and service waits until they're closed" {
   expect player.press(escape).contains("ORDERS 1/5")
 }
 
+test "the help says whose dishes are started first, and ends above the key bar" {
+  var player = Player.new()
+  screen = player.press("?")
+  expect screen.words().list().join(" ").contains("Cooks start the oldest table's dishes first.")
+  expect screen.lines()[..23].any(line => line.contains("read the review."))
+}
+
 test "after a try, the plan shows its collisions and the review's advice" {
   var player = Player.new()
   expect not player.screen().contains("×")
