@@ -307,3 +307,58 @@ test "a lone cook with a limit of 10 doesn't keep the first table waiting all ni
   expect waits_on(screen) == "23m 26m 28m 36m 44m 40m 48m 57m 66m"
   expect player.select("T1's ribeye").contains("sat for 10m10:")
 }
+
+// The advice that the review gives for a cold plate.
+fn Player.advice_for(edit self, plate: Str) -> Text { @select(plate).lines()[21].trim() }
+
+test "with a limit of 1, the review doesn't ask for fewer orders" {
+  var player = Player.new(7)
+  screen = player.press("----\rs")
+  expect screen.contains("☆ 2.1") and screen.contains("10 of 30 plates cold")
+  expect player.advice_for("T9's schnitzel") == "Put another cook on the pots."
+  expect player.advice_for("T7's mussels")
+    == "Give Bo a cooler spot, or put another cook on the range."
+}
+
+test "with a limit of 10, it doesn't ask for more" {
+  var player = Player.new()
+  _ = player.press("+++++")
+  player.rush(List.filled(6, [:chicken]))
+  expect player.press("s").lines()[10].trim() == "But some tables waited too long."
+}
+
+test "it doesn't ask for a second cook on a stove that has two" {
+  var player = Player.new(10)
+  _ = player.press("1d\rs")
+  expect player.select("T7's chicken").contains("sat for 6m50:")
+  expect player.advice_for("T7's chicken") == "Clear Ada's aisle, or put another cook on the grill."
+}
+
+const everyone_everywhere = "1bcd2acd3abc4abd5abd"
+
+test "it doesn't ask for a cook on a stove that has all four" {
+  var player = Player.new(7)
+  screen = player.press("{everyone_everywhere}\rs")
+  expect screen.contains("☆ 3.8") and screen.contains("6 of 30 plates cold")
+  expect player.advice_for("T9's schnitzel") == "Clear Ada's aisle."
+}
+
+// The tip beside the crew, with its lines joined.
+fn tip_on(screen: Str) -> Text {
+  rows = screen.lines()[paint.lower_row..22].map(line => line.char_list())
+  rows
+    .filter(row => row.size > paint.side_column)
+    .map(row => row[paint.side_column..].map(char => "{char}").join(""))
+    .join(" ")
+}
+
+test "the tip before a retry goes by the kitchen of the last try" {
+  var player = Player.new(7)
+  expect tip_on(player.press("{everyone_everywhere}\rsr")) == "From the review: Clear Ada's aisle."
+  expect tip_on(player.press("4b")) == "From the review: Clear Ada's aisle."
+  expect not player.app.setup.covers(:bo, :fryer)
+
+  // A try that's abandoned doesn't count.
+  _ = player.press("\r")
+  expect tip_on(player.press(escape)) == "From the review: Clear Ada's aisle."
+}
