@@ -3,6 +3,8 @@
 import ./dish
 import ./review
 import ./service
+import ./setup { Limit, Setup }
+import ./station { stoves }
 import ./kitchens
 import ./wording
 
@@ -361,4 +363,81 @@ test "the tip before a retry goes by the kitchen of the last try" {
   // A try that's abandoned doesn't count.
   _ = player.press("\r")
   expect tip_on(player.press(escape)) == "From the review: Clear Ada's aisle."
+}
+
+// Whatever a screen asks for is something that the player could do in this kitchen.
+fn check_can_follow(screen: Str, kitchen: Setup) {
+  text = screen.lower_ascii()
+  if text.contains("fewer orders") { expect kitchen.limit > 1 }
+  if text.contains("more orders") { expect kitchen.limit < 10 }
+  for stove in stoves {
+    cooks = Cook.all.count(cook => kitchen.covers(cook, stove))
+    if text.contains("cook on the {stove.name}") { expect cooks < 4 }
+    if text.contains("second cook on the {stove.name}") { expect cooks == 1 }
+  }
+}
+
+// Runs a night, and reads all of its advice. None is impossible, and no remedy is left out.
+fn Player.check_advice(edit self) {
+  kitchen = copy @app.setup
+  var screen = @press("\rs"), tips = List<Text>()
+  check_can_follow(screen, kitchen)
+  for plate in copy @report().cold_plates() {
+    check_can_follow(screen, kitchen)
+    tip = Text(screen.lines()[21].trim())
+    (holdup, stove) = (plate.causes[0].holdup, plate.causes[0].item.stove)
+    has_spare_cook = Cook.all.any(cook => not kitchen.covers(cook, stove))
+    expect tip.contains("cook on the {stove.name}")
+      == (holdup is :cooling_off(_, _) | :busy(_) and has_spare_cook)
+    expect tip.contains("fewer orders") == (holdup is :busy(_) | :no_pan and kitchen.limit > 1)
+    tips.push("From the review: {tip}")
+    screen = @press(down)
+  }
+
+  commonest = tips.max_by(tip => tips.count(other => other == tip))
+  expected = commonest else "Nothing went cold on your last try."
+  expect tip_on(@press("r")) == expected
+  expect tip_on(@press("1a2b3c4d5a{if kitchen.limit == 1 { "+" } else { "-".repeat(9) }}"))
+    == expected
+}
+
+// The cooks who cover a stove, with a bit for each.
+type Staff = Int where 1 <= it <= 15
+
+fn Player.with_kitchen(staffs: [Staff; 5], limit: Limit, seed: u64) -> Player {
+  var player = Player.new(seed)
+  player.app.organize(:limit(limit - player.app.setup.limit))
+  for index, stove in stoves {
+    player.app.selected = stove
+    for cook in Cook.all {
+      is_wanted = ((staffs[index] >> Int(cook)) & 1) == 1
+      if player.app.setup.covers(cook, stove) != is_wanted { player.app.organize(:toggle(cook)) }
+    }
+  }
+
+  player
+}
+
+test "in any kitchen, the advice can be followed" (staffs: [Staff; 5], limit: Limit, seed: u64) {
+  set_time_limit(120s)
+  var player = Player.with_kitchen(staffs, limit, seed)
+  player.check_advice()
+}
+
+test "so it can with one to four cooks everywhere, and a limit at or near either end" {
+  set_time_limit(120s)
+  staff: Staff = each(1, 3, 7, 15)
+  var player = Player.with_kitchen([staff; 5], each(1, 2, 9, 10), 3)
+  while player.app.tonight.day != :saturday { player.app.next_night() }
+  player.check_advice()
+}
+
+test "slow service calls for more orders just when the limit can be raised" {
+  limit = each(1..=10)
+  var player = Player.new()
+  _ = player.press("----{"+".repeat(limit - 1)}")
+  player.rush(List.filled(6, [:chicken]))
+  screen = player.press("s")
+  expect screen.contains("But some tables waited too long.")
+  expect screen.contains("Try starting more orders at once.") == (limit < 10)
 }
