@@ -1,8 +1,7 @@
 # Notes
 
 ## Open questions about the spec
-- Should the review's advice fit the kitchen? Here it goes by the holdup alone, so it can ask for a
-  second cook on a stove that has two, or for fewer orders when the limit is 1.
+None.
 
 ## Rules that must always hold
 1. A table is served only when every dish on its ticket is ready, and gets each dish exactly once.
@@ -14,6 +13,7 @@
 6. If the kitchen is allowed to open, the night ends with every table served.
 7. A cook is never sent to start a dish while an older table's dish, on a stove that they cover, is
    left waiting with its start time come and a pan free.
+8. The review never advises a cook whom I can't add, or a limit that I can't set.
 
 ## Other rules
 - A night has 9 tables on Tuesday, rising to 14 on Saturday, seated from six to seven. Then a new week
@@ -44,6 +44,13 @@
   more to send them. If they're all busy, it names the first who knows the stove, or else the first.
 - A cold plate is blamed only on ticks in which its table slipped while it went on, or sat on the
   pass. If its own holdups used up some of that lead, the latest of those ticks are the ones listed.
+- A cold plate's advice is for its main holdup, and the stove of the dish that slipped. It leaves out
+  another cook if all four cover that stove, and fewer orders at a limit of 1. One table alone can't
+  run a stove out of pans, or of four cooks, so there's always something left to advise.
+- After a night with a long wait and no cold plate, the review suggests more orders at once, unless
+  the limit was 10.
+- The tip before a retry is the advice that the last finished try gave for the most plates. It goes
+  by that try's kitchen, so it doesn't change as you rearrange.
 - The chef plans as if nothing will go wrong, so waiting for a pan or a cook shows up as a slip.
 - A collision costs the walker a tick and annoys both cooks. They then squeeze onto one tile, which
   annoys them for as long as they share it. Idle cooks wait for the way to clear.

@@ -3,6 +3,7 @@ import ./dish { Item }
 import ./floor { Tile }
 import ./night { ticks_per_minute }
 import ./service { Holdup, Service, Slip }
+import ./setup { Setup }
 import ./ticket { Ticket }
 
 // A plate that waits on the pass for longer than this is cold.
@@ -108,10 +109,12 @@ fn causes(order: Ticket, slips: [Slip], sat: Int) -> List<Cause> {
   found.sorted_by(cause => -cause.ticks)
 }
 
-pub data Review { visits: List<Visit>, trips: Size, collisions: List<Tile> }
+// `setup` is the kitchen that ran that night, which the advice has to fit.
+pub data Review { setup: Setup, visits: List<Visit>, trips: Size, collisions: List<Tile> }
 
 pub fn Review.new(dinner: Service) -> Review {
   require dinner.is_over()
+  claim identical(result.setup, dinner.setup)
   claim result.visits.size == dinner.orders.size
   claim every number, served in result.visits { visit(dinner, number) == served }
 
@@ -119,7 +122,7 @@ pub fn Review.new(dinner: Service) -> Review {
     dinner.orders.size,
     number => visit(dinner, number) else panic("every table was served"),
   )
-  Review { visits, trips: dinner.trips.size, collisions: dinner.collisions }
+  Review { setup: dinner.setup, visits, trips: dinner.trips.size, collisions: dinner.collisions }
 }
 
 pub fn Review.cold_plates(self) -> List<ColdPlate> {

@@ -15,7 +15,8 @@ fn visit_of(wait: Int, cold_count: Size) -> Visit {
 fn stars_for(wait: Int, cold_count: Size) -> Int { visit_of(wait, cold_count).stars() }
 
 fn rating_for(waits: [Int]) -> Int {
-  Review { visits: waits.map(wait => visit_of(wait, 0)), trips: 0, collisions: [] }.rating()
+  visits = waits.map(wait => visit_of(wait, 0))
+  Review { setup: Setup.new(), visits, trips: 0, collisions: [] }.rating()
 }
 
 expect not is_cold(18) and is_cold(19)

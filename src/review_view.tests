@@ -28,7 +28,7 @@ fn rough_night() -> Review {
     Visit { wait: 175, plates: 4, cold_plates: [] },
   ]
 
-  Review { visits, trips: 1, collisions: [] }
+  Review { setup: Setup.new(), visits, trips: 1, collisions: [] }
 }
 
 test "the summary has the rating, and each table's stars and wait" {
@@ -47,14 +47,14 @@ test "the times in a plate's trace add up to its wait, even if its holdups don't
     "1m00  burger slipped: no pan was free at the grill (6:12)",
     "0m40  mussels slipped: Cruz was busy with other dishes (6:17)",
     "0m50  2 smaller holdups",
-    "Clear Ada's aisle, or put a second cook on the grill.",
+    "Clear Ada's aisle, or put another cook on the grill.",
   ]
 }
 
 test "a night with no cold plate is flawless only if nobody waited too long" {
   wait = each(150, 151)
   visits = [Visit { wait, plates: 2, cold_plates: [] }]
-  lines = lines_of(Review { visits, trips: 0, collisions: [] }, 0, none)
+  lines = lines_of(Review { setup: Setup.new(), visits, trips: 0, collisions: [] }, 0, none)
   expect lines[9] == "Not one cold plate. Everything was hot at once."
   expect lines[1].contains("5.0  A flawless service.") == (wait == 150)
   expect lines[10].contains("some tables waited too long") == (wait == 151)

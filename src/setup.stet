@@ -26,6 +26,10 @@ pub fn Setup.cooks_at(self, stove: Station) -> List<Cook> {
   Cook.all.filter(cook => @covers(cook, stove)).sorted_by(cook => not cook.knows(stove))
 }
 
+pub fn Setup.can_add_cook(self, stove: Station) -> Bool {
+  Cook.all.any(cook => not @covers(cook, stove))
+}
+
 // The shelf needs no cook of its own, since everyone fetches from it.
 pub fn Setup.toggle(edit self, cook: Cook, station: Station) {
   if @covers(cook, station) {
@@ -34,6 +38,8 @@ pub fn Setup.toggle(edit self, cook: Cook, station: Station) {
     @roster.add((cook, station))
   }
 }
+
+pub fn Setup.can_change_limit(self, change: Int) -> Bool { Limit.of(@limit + change) is not none }
 
 pub fn Setup.change_limit(edit self, change: Int) {
   if Limit.of(@limit + change) is some(limit) { @limit = limit }

@@ -95,12 +95,12 @@ fn draw_notes(edit frame: Frame, last_try: Review?) {
   )
 }
 
-// After a try, this is the advice for the holdup that made the most plates cold.
+// After a try, this is the advice that its review gave for the most plates.
 fn suggestion(last_try: Review?) -> Text {
   report = last_try
     else return "Get each table's plates up together, so that none goes cold. Press Enter to see how this kitchen copes, or ? for the rules."
-  tips =
-    report.cold_plates().map(plate => wording.advice(plate.causes[0].holdup, plate.causes[0].item))
+  tips = report.cold_plates()
+    .map(plate => wording.advice(plate.causes[0].holdup, plate.causes[0].item, report.setup))
   commonest = tips.max_by(tip => tips.count(other => other == tip))
     else return "Nothing went cold on your last try."
   "From the review: {commonest}"

@@ -1,6 +1,7 @@
 // How a holdup is put to the player.
 import ./dish { Item }
 import ./service { Holdup }
+import ./setup { Setup }
 
 pub fn brief(holdup: Holdup, item: Item) -> Text {
   match holdup {
@@ -26,16 +27,23 @@ pub fn full(holdup: Holdup, item: Item) -> Text {
   }
 }
 
-pub fn advice(holdup: Holdup, item: Item) -> Text {
+// Asks only for what the player could change in `kitchen`, where the holdup happened.
+pub fn advice(holdup: Holdup, item: Item, kitchen: Setup) -> Text {
   stove = item.stove.name
+  can_add_cook = kitchen.can_add_cook(item.stove)
+  can_start_fewer = kitchen.can_change_limit(-1)
+  or_add_cook = if can_add_cook { ", or put another cook on the {stove}" } else { "" }
   match holdup {
-    :cooling_off(cook, :heat) =>
-      "Give {cook.title} a cooler spot, or put a second cook on the {stove}."
-    :cooling_off(cook, :collisions) =>
-      "Clear {cook.title}'s aisle, or put a second cook on the {stove}."
+    :cooling_off(cook, :heat) => "Give {cook.title} a cooler spot{or_add_cook}."
+    :cooling_off(cook, :collisions) => "Clear {cook.title}'s aisle{or_add_cook}."
     :collision(_, other) =>
       "Move the spot where {other.title} stands out of the way to the {stove}."
-    :busy(_) => "Put another cook on the {stove}, or start fewer orders at once."
+    :busy(_) if can_add_cook and can_start_fewer =>
+      "Put another cook on the {stove}, or start fewer orders at once."
+    :busy(_) if can_add_cook => "Put another cook on the {stove}."
+    :busy(_) | :no_pan if not can_start_fewer =>
+      panic("one table never needs a fifth cook or a third pan")
+    :busy(_) => "Start fewer orders at once."
     :no_pan => "Start fewer orders at once, so that tables don't compete for pans."
     :unfamiliar(_) => "Leave the {stove} to a cook who knows it."
     :walking(cook) => "Bring {cook.title}'s stations closer to each other, the shelf and the pass."

@@ -1,4 +1,9 @@
 // The words are written out here, since the screens' tests take theirs from this module.
+import ./crew { Cook }
+import ./kitchens
+import ./night { Night }
+import ./setup { Limit }
+import ./station
 
 test full {
   :cooling_off(:bo, :heat), :salmon       => "Bo was cooling off from the heat"
@@ -20,11 +25,46 @@ test brief {
 }
 
 test "the advice is about what went wrong" {
-  expect advice(:cooling_off(:bo, :heat), :gratin).starts_with("Give Bo a cooler spot")
-  expect advice(:cooling_off(:bo, :collisions), :gratin).starts_with("Clear Bo's aisle")
-  expect advice(:collision(:ada, :dot), :gratin).starts_with("Move the spot where Dot stands")
-  expect advice(:busy(:cruz), :gratin).starts_with("Put another cook on the oven")
-  expect advice(:no_pan, :gratin).starts_with("Start fewer orders")
-  expect advice(:unfamiliar(:bo), :gratin).starts_with("Leave the oven to a cook who knows it")
-  expect advice(:walking(:dot), :gratin).starts_with("Bring Dot's stations closer")
+  kitchen = Setup.new()
+  expect advice(:cooling_off(:bo, :heat), :gratin, kitchen).starts_with("Give Bo a cooler spot")
+  expect advice(:cooling_off(:bo, :collisions), :gratin, kitchen).starts_with("Clear Bo's aisle")
+  expect advice(:collision(:ada, :dot), :gratin, kitchen)
+    .starts_with("Move the spot where Dot stands")
+  expect advice(:busy(:cruz), :gratin, kitchen).starts_with("Put another cook on the oven")
+  expect advice(:no_pan, :gratin, kitchen).starts_with("Start fewer orders")
+  expect advice(:unfamiliar(:bo), :gratin, kitchen)
+    .starts_with("Leave the oven to a cook who knows it")
+  expect advice(:walking(:dot), :gratin, kitchen).starts_with("Bring Dot's stations closer")
+}
+
+// The advice for a gratin that slipped, in a kitchen with this many cooks on the oven.
+fn oven_advice(holdup: Holdup, cooks: Size, limit: Limit) -> Text {
+  var kitchen = Setup { ..Setup.new(), limit }
+  for cook in Cook.all[..cooks - 1] { kitchen.toggle(cook, :oven) }
+  advice(holdup, :gratin, kitchen)
+}
+
+test oven_advice {
+  :cooling_off(:dot, :heat), 1, 1       => "Give Dot a cooler spot, or put another cook on the oven."
+  :cooling_off(:dot, :heat), 4, 1       => "Give Dot a cooler spot."
+  :cooling_off(:dot, :collisions), 3, 5 => "Clear Dot's aisle, or put another cook on the oven."
+  :cooling_off(:dot, :collisions), 4, 5 => "Clear Dot's aisle."
+  :busy(:dot), 3, 2                     => "Put another cook on the oven, or start fewer orders at once."
+  :busy(:dot), 3, 1                     => "Put another cook on the oven."
+  :busy(:dot), 4, 2                     => "Start fewer orders at once."
+}
+
+test "with one table at a time, there's advice for every slip, even if no cook can be added" {
+  seed = each(0..20)
+  var kitchen = Setup { ..kitchens.scrambled(seed), limit: 1 }
+  for stove in station.stoves {
+    for cook in Cook.all { kitchen.roster.add((cook, stove)) }
+  }
+
+  var dinner = service.Service.new(kitchen, Night { seed: u64(seed), day: :saturday }.orders())
+  dinner.run_to_close()
+  for slip in dinner.slips {
+    tip = advice(slip.holdup, dinner.rail.dish(slip.id).item, kitchen)
+    expect not tip.contains("fewer orders") and not tip.contains("another cook")
+  }
 }
