@@ -8,8 +8,30 @@ pub fn Service.worker_on(self, id: DishId) -> Size? {
   @workers.find_where(each_worker => each_worker.task == :dish(id))
 }
 
+// A dish has a pan from when a cook is sent for it until it has been plated.
+spec fn Service.has_pan(self, id: DishId, stove: Station) -> Bool {
+  @rail.needs(id)
+    and @rail.dish(id).item.stove == stove
+    and @rail.dish(id).stage() != :carrying
+    and (@rail.dish(id).done > 0 or any person in @workers { person.task == :dish(id) })
+}
+
+// No more than one of the stove's two pans is taken.
+spec fn Service.has_free_pan(self, stove: Station) -> Bool {
+  every first: DishId {
+    every second: DishId {
+      if @has_pan(first, stove) and @has_pan(second, stove) { first == second }
+    }
+  }
+}
+
 // The dishes that have one of a stove's pans. It's reserved as soon as a cook is sent to the shelf.
 pub fn Service.pans(self, stove: Station) -> List<DishId> {
+  claim every id: DishId { result.has(id) == @has_pan(id, stove) }
+  claim every at, id in result {
+    every earlier in 0..at { result[earlier] != id }
+  }
+
   @rail.unfinished().filter(
     id => @rail.dish(id).item.stove == stove and match @rail.dish(id).stage() {
       :unstarted => @worker_on(id) is not none
@@ -20,6 +42,15 @@ pub fn Service.pans(self, stove: Station) -> List<DishId> {
 }
 
 fn Service.lacks_pan(self, food: Dish) -> Bool {
+  claim if result { not @has_free_pan(food.item.stove) }
+
+  spec taken = @pans(food.item.stove)
+  prove if taken.size >= 2 {
+    @has_pan(taken[0], food.item.stove)
+      and @has_pan(taken[1], food.item.stove)
+      and taken[0] != taken[1]
+  }
+
   food.stage() == :unstarted and @pans(food.item.stove).size >= pans_per_stove
 }
 
@@ -48,6 +79,13 @@ fn Service.free_worker(self, id: DishId) -> Size? {
     @setup.covers(@workers[index].cook, @rail.dish(id).item.stove)
   }
 
+  // A dish that could be started goes without only if none of its stove's cooks is free.
+  claim if result is none and @is_left_waiting(id) {
+    every person in @workers {
+      if @setup.covers(person.cook, @rail.dish(id).item.stove) { person.task != :idle }
+    }
+  }
+
   food = @rail.dish(id)
   if @worker_on(id) is not none or @lacks_pan(food) { return none }
   @setup.cooks_at(food.item.stove)
@@ -66,6 +104,20 @@ fn Service.priority(self, id: DishId) -> (Bool, Int, Int) {
   }
 }
 
+// The dish's start time has come and it could have a pan, but nobody has been sent for it.
+spec fn Service.is_left_waiting(self, id: DishId) -> Bool {
+  @rail.needs(id)
+    and @rail.dish(id).done == 0
+    and @rail.dish(id).start <= @now
+    and @has_free_pan(@rail.dish(id).item.stove)
+    and every person in @workers { person.task != :dish(id) }
+}
+
+// The job isn't the start of a dish for a younger table than this dish's.
+spec fn Service.may_precede(self, job: DishId, id: DishId) -> Bool {
+  @rail.needs(job) and (@rail.dish(job).done > 0 or job.ticket <= id.ticket)
+}
+
 // A job is handed out only once it's needed. A cook who was tied to a later one could wait forever
 // for a start that keeps slipping because they're waiting.
 fn Service.hand_out_jobs(edit self) {
@@ -77,8 +129,45 @@ fn Service.hand_out_jobs(edit self) {
     @workers[index].cook == before.cook and (before.task == :idle or @workers[index] == before)
   }
 
+  // No cook is sent to start a dish while one of an older table's that they could start is waiting.
+  // Nor do they stay idle.
+  claim every index, person in @workers {
+    every id: DishId {
+      if (old @workers)[index].task == :idle
+          and @is_left_waiting(id)
+          and @setup.covers(person.cook, @rail.dish(id).item.stove) {
+        person.task is :dish(job) and @may_precede(job, id)
+      }
+    }
+  }
+
   jobs = @rail.unfinished().sorted_by(id => @priority(id))
-  for id in jobs {
+  prove every at, id in jobs {
+    every earlier in 0..at {
+      if @rail.dish(id).done == 0 { @may_precede(jobs[earlier], id) }
+    }
+  }
+
+  for at, id in jobs {
+    invariant every index, person in @workers {
+      if (old @workers)[index].task == :idle {
+        person.task == :idle
+          or person.task is :dish(job) and every later in at..jobs.size {
+            if @rail.dish(jobs[later]).done == 0 { @may_precede(job, jobs[later]) }
+          }
+      }
+    }
+
+    invariant every index, person in @workers {
+      every earlier in 0..at {
+        if (old @workers)[index].task == :idle
+            and @is_left_waiting(jobs[earlier])
+            and @setup.covers(person.cook, @rail.dish(jobs[earlier]).item.stove) {
+          person.task is :dish(job) and @may_precede(job, jobs[earlier])
+        }
+      }
+    }
+
     if @needed_in(@rail.dish(id)) <= 0 and @free_worker(id) is some(index) {
       @workers[index].take_job(id)
     }

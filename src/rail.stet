@@ -31,13 +31,27 @@ pub fn Rail.open_count(self) -> Size { @tickets.count(each_ticket => each_ticket
 // The dishes that started orders still need, with the oldest order's first.
 pub fn Rail.unfinished(self) -> List<DishId> {
   claim every id in result { @needs(id) }
+  claim every id: DishId {
+    if @needs(id) { result.has(id) }
+  }
+
   claim every at, id in result {
     every earlier in 0..at { result[earlier] != id }
   }
 
   var ids = List<DishId>()
   for number, order in @tickets {
+    invariant every id: DishId {
+      if @needs(id) and id.ticket < number { ids.has(id) }
+    }
+
     for index, each_dish in order.dishes {
+      invariant every id: DishId {
+        if @needs(id) and (id.ticket < number or id.ticket == number and id.dish < index) {
+          ids.has(id)
+        }
+      }
+
       invariant every id in ids {
         id.ticket < number or id.ticket == number and id.dish < index
       }
