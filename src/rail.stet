@@ -41,10 +41,6 @@ pub fn Rail.unfinished(self) -> List<DishId> {
 
   var ids = List<DishId>()
   for number, order in @tickets {
-    invariant every id: DishId {
-      if @needs(id) and id.ticket < number { ids.has(id) }
-    }
-
     for index, each_dish in order.dishes {
       invariant every id: DishId {
         if @needs(id) and (id.ticket < number or id.ticket == number and id.dish < index) {
