@@ -33,6 +33,9 @@ Each of these holds for every kitchen and every set of orders, as long as the ga
   over, only the walk-in calms them.
 - **Jobs.** A cook works only on dishes for the stoves that you gave them. No two cooks have the same
   dish, and nobody works on one that's ready.
+- **Older tables.** When jobs are handed out, say that a dish is left waiting with its start time come
+  and a pan free. Then no free cook who covers its stove is sent to start a younger table's dish, or
+  is left idle.
 - **The limit.** Service runs in the kitchen that you organized, and no more orders are started at
   once than its limit. An order that has come in waits only if the limit has been reached, and the
   oldest is started first.
@@ -48,12 +51,15 @@ show it, is only tested. So are these, the first four after every tick of genera
 
 - That each recorded holdup really happened: a busy cook had another dish, both pans were taken, or
   heat or collisions sent a cook to the walk-in.
-- That cooks take up the right dish, begin it at the chef's time and stand where the work is, and
-  that a stove never has more than two pans in use.
+- That cooks otherwise take up the right dish, begin it at the chef's time and stand where the work
+  is, and that a stove never has more than two pans in use.
 - Walking and collisions.
 - Which heat and bumps a cook feels, how much each adds, and when they go to the walk-in and come back.
 - That a night ends at all, in any kitchen that's allowed to open, and that orders come in on time.
 - That each holdup that's listed made that plate wait longer, and by how much.
+- That the review's advice, and the tip before a retry, ask only for a cook that you could add or a
+  limit that you could set, in the kitchen that ran that night.
 - How many stars a table takes off, and what each night's guests order.
 
-It's checked at run time that every slip has a holdup, and that a cook can reach where they're going.
+It's checked at run time that every slip has a holdup, that a cook can reach where they're going, and
+that at a limit of 1 no advice is needed for a full stove or for four busy cooks.
