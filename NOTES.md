@@ -14,6 +14,10 @@ None.
 7. A cook is never sent to start a dish while an older table's dish, on a stove that they cover, is
    left waiting with its start time come and a pan free.
 8. The review never advises a cook whom I can't add, or a limit that I can't set.
+9. No two cooks are ever on a break at once.
+10. A cook begins a break only with no job, and with a temper that has reached the setting that I
+    chose.
+11. With no spot moved and no breaks set, service goes just as it did before there were either.
 
 ## Other rules
 - A night has 9 tables on Tuesday, rising to 14 on Saturday, seated from six to seven. Then a new week
@@ -25,8 +29,14 @@ None.
 - An order is one table's whole ticket. It counts toward the limit from when the chef starts it until
   it's served.
 - The limit is from 1 to 10, which is the number of pans. Waiting orders are started oldest first.
-- The kitchen can't open until every stove has a cook, and there's a way from the walk-in to the pass
-  and to the front of every station. No station can stand at the walk-in's door or the pass.
+- The kitchen can't open until every stove has a cook, and there's a way from the walk-in to the pass,
+  to the front of every station and to each working cook's waiting spot. A spot is reported only if
+  nothing else is wrong, in order of name. No station can stand at the walk-in's door or the pass.
+- A cook begins the night at their waiting spot, and goes back there when no job is coming up. It
+  follows the front of their first stove until it's moved, and then stays put until it's reset.
+- An arrow moves a spot to the next floor tile that way, if there is one, even the door, one at the
+  pass or another cook's. It does nothing for a cook who has the night off.
+- Spots and break settings last through retries, later nights and nights off.
 - The kitchen can't be changed during service. You can abandon a night, change the kitchen and run
   the same orders again.
 - A cook can cover any number of stoves, and one who covers none has the night off. A cook who
@@ -40,13 +50,16 @@ None.
 - An older table holds nothing in reserve. If its dish isn't due to start, or has no free pan or no
   free cook, a younger table's may start. A cook never drops a job for an older table's dish.
 - When a dish gets no cook, the review blames a full stove first, unless all of that stove's cooks
-  are cooling off. Next it blames a cook who's cooling off, for heat or collisions, whichever did
-  more to send them. If they're all busy, it names the first who knows the stove, or else the first.
+  are cooling off. Next it blames a cook who's cooling off: for their break, or else for heat or
+  collisions, whichever did more to send them. If they're all busy, it names the first who knows the
+  stove, or else the first.
 - A cold plate is blamed only on ticks in which its table slipped while it went on, or sat on the
   pass. If its own holdups used up some of that lead, the latest of those ticks are the ones listed.
 - A cold plate's advice is for its main holdup, and the stove of the dish that slipped. It leaves out
   another cook if all four cover that stove, and fewer orders at a limit of 1. One table alone can't
   run a stove out of pans, or of four cooks, so there's always something left to advise.
+- The advice for a break is fewer breaks. For heat it's a cooler spot, or more breaks unless that
+  cook's setting that night was 20%.
 - After a night with a long wait and no cold plate, the review suggests more orders at once, unless
   the limit was 10.
 - The tip before a retry is the advice that the last finished try gave for the most plates. It goes
@@ -57,4 +70,11 @@ None.
 - A stove gives off heat only while it has food on it.
 - A cook who boils over finishes carrying what they hold, drops any other job, and stays in the
   walk-in until they're completely calm. It has room for everyone.
+- Just after each tick's jobs are handed out, one cook begins a break if nobody is on one. They need
+  no job in hand, a temper that has reached their setting, and no dish on their stoves to start or
+  plate within 12 ticks. Dishes that have a cook don't count, nor do unstarted ones with no free pan.
+  The highest temper goes, with ties in order of name.
+- A cook on a break sets off in that tick, and walks, collides and recovers like one who boiled over.
+  They count as cooling off, and as on a break, until they're completely calm. A break isn't a trip.
+- Boiling over neither waits for a break nor holds one up.
 - Service waits while the help is open, or the terminal is too small.
