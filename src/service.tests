@@ -1,3 +1,4 @@
+import crc
 import ./kitchens { Change, alone, changed_setup, rush, scrambled }
 import ./night { Night }
 import ./floor
@@ -501,4 +502,22 @@ test "so it does when one cook has every station" {
     Setup { ..alone(each(Cook.all)), limit: each(1, 10) },
     Night { seed: 1, day: :saturday },
   )
+}
+
+// A checksum of every cook's tile, task and temper in every tick, and of the night's records.
+fn fingerprint(kitchen: Setup, evening: Night) -> u32 {
+  var service = Service.new(kitchen, evening.orders()), story = ""
+  while not service.is_over() {
+    for person in service.workers { story.add("{person.tile} {person.task} {person.temper()} ") }
+    service.tick()
+  }
+
+  crc.crc32(0, "{story}{service.slips} {service.trips} {service.collisions}")
+}
+
+// These were recorded before the game had waiting spots or breaks.
+test "with no spot moved and no breaks set, service goes as it always has" {
+  kitchens = [Setup.new(), alone(:bo), scrambled(0), scrambled(1), scrambled(2), scrambled(3)]
+  expect kitchens.map(kitchen => fingerprint(kitchen, Night { seed: 7, day: :saturday }))
+    == [31466299, 3200526806, 2949011741, 2713160239, 1124303566, 232837681]
 }
