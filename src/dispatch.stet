@@ -174,8 +174,8 @@ fn Service.hand_out_jobs(edit self) {
   }
 }
 
-// An idle cook sets out in time for their next job, or else goes back to their post. Returns none
-// if they should stay where they are.
+// An idle cook sets out in time for their next job, or else goes back to their waiting spot.
+// Returns none if they should stay where they are.
 fn Service.idle_destination(self, index: Size) -> Place? {
   idler = @workers[index]
   coming = @rail.unfinished().filter(id => @free_worker(id) == index).map(id => @rail.dish(id))
@@ -185,5 +185,6 @@ fn Service.idle_destination(self, index: Size) -> Place? {
     if spare <= ticks_worth_waiting { return none }
   }
 
-  :station(post(@setup, idler.cook) else panic("only cooks who have a station come to work"))
+  spot = @setup.waiting_spot(idler.cook) else panic("only cooks who have a station come to work")
+  :waiting_spot(spot)
 }

@@ -77,6 +77,17 @@ pub fn Layout.is_floor(self, tile: Tile) -> Bool {
   tile.fixture() is none and @station_at(tile) is none
 }
 
+// The nearest floor tile in this direction, beyond any stations and fixtures.
+pub fn Layout.next_floor(self, from: Tile, direction: Direction) -> Tile? {
+  var tile = from.next(direction)
+  while not @is_floor(tile) {
+    if tile.fixture() == :wall { return none }
+    tile = tile.next(direction)
+  }
+
+  tile
+}
+
 // Moves a station to the next tile that can take it, hopping over any that can't.
 pub fn Layout.move(edit self, station: Station, direction: Direction) {
   var tile = @placement(station).tile.next(direction)

@@ -8,17 +8,25 @@ import ./service { Service }
 import ./setup { Limit, Setup }
 import ./station { Station, stoves }
 
-pub type Change = move(Station, Direction) | turn(Station) | toggle(Cook, Station)
+pub type Change =
+  | move(Station, Direction)
+  | turn(Station)
+  | toggle(Cook, Station)
+  | move_spot(Cook, Direction)
+
+pub fn changed_setup(changes: [Change], limit: Limit) -> Setup {
+  changed(Setup { ..Setup.new(), limit }, changes)
+}
 
 // Makes each change that leaves the kitchen able to open.
-pub fn changed_setup(changes: [Change], limit: Limit) -> Setup {
-  var current = Setup { ..Setup.new(), limit }
+fn changed(take current: Setup, changes: [Change]) -> Setup {
   for change in changes {
     var next = current
     match change {
       :move(station, direction) => next.layout.move(station, direction)
       :turn(station) => next.layout.turn(station)
       :toggle(cook, station) => next.toggle(cook, station)
+      :move_spot(cook, direction) => next.move_spot(cook, direction)
     }
 
     if next.problem() is none { current = next }
@@ -39,6 +47,16 @@ pub fn scrambled(seed: Int) -> Setup {
   }
 
   changed_setup(changes, rng.between(1, 10))
+}
+
+// Gives the cooks random waiting spots.
+pub fn with_habits(kitchen: Setup, seed: Int) -> Setup {
+  var rng = random.new(u64(seed)), changes = List<Change>()
+  for cook in Cook.all {
+    for _ in 0..rng.below(12) { changes.push(:move_spot(cook, Direction.all[rng.below(4)])) }
+  }
+
+  changed(kitchen, changes)
 }
 
 pub fn alone(cook: Cook) -> Setup {

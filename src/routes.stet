@@ -2,18 +2,20 @@
 import ./floor { Direction, Layout, Tile }
 import ./station { Station }
 
-pub type Place = station(Station) | pass | walk_in
+pub type Place = station(Station) | pass | walk_in | waiting_spot(Tile)
 
 // For each place, the number of steps to it from every tile that can reach it.
 pub type Routes { steps: Map<Place, Map<Tile, Size>> }
 
-pub fn Routes.new(layout: Layout) -> Routes {
+pub fn Routes.new(layout: Layout, waiting_spots: [Tile] = []) -> Routes {
   var steps = Map<Place, Map<Tile, Size>>()
   steps[:pass] = flood(layout, floor.pass_spots)
   steps[:walk_in] = flood(layout, [floor.door])
   for station in Station.all {
     steps[:station(station)] = flood(layout, [layout.spot(station)])
   }
+
+  for spot in waiting_spots { steps[:waiting_spot(spot)] = flood(layout, [spot]) }
 
   Routes { steps }
 }

@@ -74,10 +74,10 @@ pub fn Service.new(take setup: Setup, take orders: List<Order>) -> Service {
 
   if setup.problem() is some(problem) { fail problem }
 
-  workers = Cook.all.filter_map(cook => Worker.new(cook, setup.layout.spot(try post(setup, cook))))
+  workers = Cook.all.filter_map(cook => Worker.new(cook, try setup.waiting_spot(cook)))
   var service = Service {
     setup,
-    routes: Routes.new(setup.layout),
+    routes: Routes.new(setup.layout, workers.map(person => person.tile)),
     orders,
     rail: Rail.new(setup.limit),
     workers,
@@ -85,11 +85,6 @@ pub fn Service.new(take setup: Setup, take orders: List<Order>) -> Service {
 
   service.call_orders()
   service
-}
-
-// Where a cook waits when there's nothing to do.
-fn post(setup: Setup, cook: Cook) -> Station? {
-  stoves.first_where(stove => setup.covers(cook, stove))
 }
 
 pub fn Service.served_count(self) -> Size {

@@ -1,5 +1,5 @@
 import crc
-import ./kitchens { Change, alone, changed_setup, rush, scrambled }
+import ./kitchens { Change, alone, changed_setup, rush, scrambled, with_habits }
 import ./night { Night }
 import ./floor
 
@@ -118,6 +118,19 @@ test "two cooks are annoyed for as long as they share a tile" {
 
   // Bo takes 5 points a tick and Cruz 9, and after the first, the cool room takes off 3.
   expect service.workers.map(other => other.temper()) == [0, 50 - 27, 90 - 27, 0]
+}
+
+test "a cook begins at their waiting spot, and goes back to it while a dish cooks" {
+  var kitchen = alone(:ada)
+  kitchen.move_spot(:ada, :down)
+  var service = rush(kitchen, [[:ribeye]])
+  expect service.worker(:ada).tile == Tile { x: 3, y: 3 }
+  while service.rail.tickets[0].dishes[0].stage() != :cooking { service.tick() }
+  for _ in 0..4 { service.tick() }
+  expect service.worker(:ada).tile == Tile { x: 3, y: 3 }
+
+  // She's two steps nearer the shelf than at the grill, and is back in time to plate.
+  expect plate_times(kitchen, [:ribeye]) == [63 - 2]
 }
 
 test "the oven alone is hot enough to wear its cook down" {
@@ -495,6 +508,21 @@ test "so it does on a Saturday in a scrambled kitchen" {
   for seed in 0..40 {
     check_night(scrambled(seed), Night { seed: u64(seed), day: :saturday })
   }
+}
+
+test "so it does whatever habits the cooks are given" {
+  set_time_limit(120s)
+  seed = each(0..20)
+  check_night(with_habits(scrambled(seed), seed), Night { seed: u64(seed), day: :saturday })
+  check_night(with_habits(Setup.new(), seed), Night { seed: u64(seed) })
+}
+
+test "so it does when everyone waits on one tile" {
+  set_time_limit(120s)
+  var kitchen = Setup.new()
+  spot = each(floor.tiles.filter(tile => kitchen.layout.is_floor(tile)))
+  for cook in Cook.all { kitchen.moved_spots[cook] = spot }
+  check_night(kitchen, Night { seed: 1 })
 }
 
 test "so it does when one cook has every station" {

@@ -1,15 +1,21 @@
 // Everything that the player decides before service.
 import ./crew { Cook }
-import ./floor { Layout, Tile }
+import ./floor { Direction, Layout, Tile }
 import ./routes { Routes }
 import ./station { Station, stoves }
 
 // The stoves hold ten pans between them, so an eleventh order could never be cooking.
 pub type Limit = Int where 1 <= it <= 10
 
-pub data Setup { layout: Layout, roster: Set<(Cook, Station)>, limit: Limit }
+pub data Setup {
+  layout: Layout,
+  roster: Set<(Cook, Station)>,
+  limit: Limit,
+  // The waiting spots that the player has moved.
+  moved_spots: Map<Cook, Tile> = Map(),
+}
 
-pub type Problem = unreachable(Station) | pass_cut_off | unstaffed(Station)
+pub type Problem = unreachable(Station) | pass_cut_off | unstaffed(Station) | spot_cut_off(Cook)
 
 pub fn Setup.new() -> Setup {
   Setup {
@@ -45,7 +51,20 @@ pub fn Setup.change_limit(edit self, change: Int) {
   if Limit.of(@limit + change) is some(limit) { @limit = limit }
 }
 
-// Returns the first thing that would keep a dish from ever being served.
+// Where a cook waits when there's nothing to do. Returns none if they have the night off.
+pub fn Setup.waiting_spot(self, cook: Cook) -> Tile? {
+  first_stove = try stoves.first_where(stove => @covers(cook, stove))
+  @moved_spots.get(cook) else @layout.spot(first_stove)
+}
+
+pub fn Setup.move_spot(edit self, cook: Cook, direction: Direction) {
+  spot = @waiting_spot(cook) else return
+  if @layout.next_floor(spot, direction) is some(tile) { @moved_spots[cook] = tile }
+}
+
+pub fn Setup.reset_spot(edit self, cook: Cook) { _ = @moved_spots.swap_remove(cook) }
+
+// Returns the first thing that keeps the kitchen from opening.
 pub fn Setup.problem(self) -> Problem? {
   walks = Routes.new(@layout)
   for station in Station.all {
@@ -53,7 +72,17 @@ pub fn Setup.problem(self) -> Problem? {
   }
 
   if walks.find_distance(floor.door, :pass) is none { return :pass_cut_off }
-  :unstaffed(try stoves.first_where(stove => @cooks_at(stove).is_empty()))
+  for stove in stoves {
+    if @cooks_at(stove).is_empty() { return :unstaffed(stove) }
+  }
+
+  for cook in Cook.all {
+    if @waiting_spot(cook) is some(spot) and walks.find_distance(spot, :walk_in) is none {
+      return :spot_cut_off(cook)
+    }
+  }
+
+  none
 }
 
 test "the kitchen can open as the player finds it" { expect Setup.new().problem() is none }

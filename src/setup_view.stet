@@ -37,6 +37,7 @@ fn describe(problem: Problem) -> Text {
     :unreachable(station) => "there's no way from the walk-in to the front of the {station.name}."
     :pass_cut_off => "there's no way through to the pass."
     :unstaffed(stove) => "nobody is assigned to the {stove.name}."
+    :spot_cut_off(cook) => "there's no way from the walk-in to {cook.title}'s waiting spot."
   }
 }
 
