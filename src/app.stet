@@ -9,8 +9,10 @@ import ./station { Station }
 
 pub type Phase = organizing | serving(Service) | reviewing(Review)
 
-// All but the limit are changes to the selected station.
-pub type Change = move(Direction) | turn | toggle(Cook) | limit(Int)
+pub type Pick = station(Station) | cook(Cook)
+
+// All but the limit are changes to the selected station or cook.
+pub type Change = move(Direction) | turn_or_reset | toggle(Cook) | limit(Int)
 
 // `period` is the real time that a tick takes.
 pub table Speed | period: Duration {
@@ -24,7 +26,7 @@ pub type App {
   pub readonly tonight: Night,
   pub readonly setup: Setup,
   pub readonly phase: Phase = :organizing,
-  pub selected: Station = :grill,
+  pub selected: Pick = :station(:grill),
   pub readonly speed: Speed = :normal,
   pub is_paused: Bool = false,
   pub shows_help: Bool = false,
@@ -44,18 +46,26 @@ pub type App {
 pub fn App.new(seed: u64) -> App { App { tonight: Night { seed }, setup: Setup.new() } }
 
 pub fn App.select_next(edit self) {
-  @selected = Station.all[(Int(@selected) + 1) % Station.all.size]
+  @selected = match @selected {
+    :station(:shelf) => :cook(:ada)
+    :station(station) => :station(Station.all[Int(station) + 1])
+    :cook(:dot) => :station(:grill)
+    :cook(cook) => :cook(Cook.all[Int(cook) + 1])
+  }
 }
 
 pub fn App.organize(edit self, change: Change) {
   proved require @phase is :organizing
   claim @phase is :organizing
 
-  match change {
-    :move(direction) => @setup.layout.move(@selected, direction)
-    :turn => @setup.layout.turn(@selected)
-    :toggle(cook) => @setup.toggle(cook, @selected)
-    :limit(step) => @setup.change_limit(step)
+  match (@selected, change) {
+    (:station(station), :move(direction)) => @setup.layout.move(station, direction)
+    (:station(station), :turn_or_reset) => @setup.layout.turn(station)
+    (:station(station), :toggle(cook)) => @setup.toggle(cook, station)
+    (:cook(cook), :move(direction)) => @setup.move_spot(cook, direction)
+    (:cook(cook), :turn_or_reset) => @setup.reset_spot(cook)
+    (:cook(_), :toggle(_)) => {}
+    (_, :limit(step)) => @setup.change_limit(step)
   }
 }
 

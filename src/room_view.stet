@@ -1,5 +1,5 @@
 // Draws the kitchen from above, with five columns and three rows for each tile.
-import extra/tui { Color, Frame, Style }
+import extra/tui { Color, Frame, Run, Style }
 import ./floor { Direction, Fixture, Layout, Tile }
 import ./paint { centered }
 import ./station { Station }
@@ -12,8 +12,12 @@ pub const counter = Style { color: :numbered(230), background: :numbered(94) }
 const steel = Style { color: :numbered(250), background: :numbered(239) }
 
 // Writes on one of a tile's three rows. The title bar and the wall come before the first tile.
+pub fn put_row(edit frame: Frame, tile: Tile, row: Int, runs: [Run]) {
+  frame.put_row(1 + tile.x * tile_columns, 2 + tile.y * tile_rows + row, runs)
+}
+
 pub fn put(edit frame: Frame, tile: Tile, row: Int, text: Str, style: Style) {
-  frame.put(1 + tile.x * tile_columns, 2 + tile.y * tile_rows + row, text, style)
+  put_row(edit frame, tile, row, [Run { text, style }])
 }
 
 pub fn fill(edit frame: Frame, tile: Tile, lines: [Str], style: Style) {

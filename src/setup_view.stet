@@ -1,35 +1,38 @@
 // The screen on which the player organizes the kitchen.
-import extra/tui { Frame, Run, Style }
+import extra/tui { Color, Frame, Run, Style }
+import ./app { Pick }
 import ./crew { Cook }
 import ./paint { side_column }
 import ./review { Review }
 import ./room_view
 import ./setup { Problem, Setup }
 import ./station { Station, stoves }
-import ./floor
+import ./floor { Tile }
 import ./wording
 
-pub fn draw(edit frame: Frame, setup: Setup, selected: Station, last_try: Review?) {
+const covered_color: Color = :numbered(124)
+
+pub fn draw(edit frame: Frame, setup: Setup, selected: Pick, last_try: Review?) {
   draw_plan(edit frame, setup, selected)
+  draw_waiting_spots(edit frame, setup, selected)
   if last_try is some(report) { draw_collisions(edit frame, setup, report) }
   draw_notes(edit frame, last_try)
   draw_roster(edit frame, setup, selected)
-  draw_crew(edit frame)
+  draw_crew(edit frame, selected)
 
   if setup.problem() is some(problem) {
     frame.put(1, 22, "You can't open yet: {describe(problem)}", paint.bad)
   }
 
-  paint.key_bar(edit frame, [
-    ("1-6", "pick"),
-    ("←↑↓→", "move"),
-    ("r", "turn"),
-    ("a-d", "assign"),
-    ("+-", "limit"),
-    ("Enter", "open"),
-    ("?", "help"),
-    ("q", "quit"),
-  ])
+  keys: List<(Str, Str)> = match selected {
+    :station(_) => [("1-6", "pick"), ("←↑↓→", "move"), ("r", "turn"), ("a-d", "assign")]
+    :cook(_) => [("1-6", "pick"), ("←↑↓→", "spot"), ("r", "reset")]
+  }
+
+  paint.key_bar(
+    edit frame,
+    keys + [("+-", "limit"), ("Enter", "open"), ("?", "help"), ("q", "quit")],
+  )
 }
 
 fn describe(problem: Problem) -> Text {
@@ -42,7 +45,7 @@ fn describe(problem: Problem) -> Text {
 }
 
 // The plan shows the heat as it would be with every stove lit.
-fn draw_plan(edit frame: Frame, setup: Setup, selected: Station) {
+fn draw_plan(edit frame: Frame, setup: Setup, selected: Pick) {
   room_view.draw_room(edit frame, setup.layout, stoves)
   for tile in floor.tiles.filter(tile => setup.layout.is_floor(tile)) {
     heat = setup.layout.heat(tile, stoves)
@@ -60,9 +63,43 @@ fn draw_plan(edit frame: Frame, setup: Setup, selected: Station) {
     placement = setup.layout.placement(station)
     initials = setup.cooks_at(station).map(cook => cook.title[..1]).join("")
     lines = [station.title, "{index + 1} {room_view.arrow(placement.facing)}", initials]
-    style = Style { ..room_view.station_style(placement.tile, false), reverse: station == selected }
+    style = Style {
+      ..room_view.station_style(placement.tile, false),
+      reverse: selected == :station(station),
+    }
+
     room_view.fill(edit frame, placement.tile, lines, style)
   }
+}
+
+// A spot is marked above its tile's heat, or below the name of whatever covers it.
+fn draw_waiting_spots(edit frame: Frame, setup: Setup, selected: Pick) {
+  for tile in floor.tiles {
+    cooks = Cook.all.filter(cook => marked_tile(setup, cook) == tile)
+    if cooks.is_empty() { continue }
+
+    (row, background) = if setup.layout.is_floor(tile) {
+      (0, room_view.floor_color(tile, setup.layout.heat(tile, stoves)))
+    } else {
+      (2, covered_color)
+    }
+
+    var runs: List<Run> = [Run { text: "@", style: Style { color: :numbered(231), background } }]
+    for cook in cooks {
+      runs.push(Run {
+        text: if cooks.size == 1 { cook.title } else { cook.title[..1] },
+        style: Style { ..paint.cook_style(cook), background, reverse: selected == :cook(cook) },
+      })
+    }
+
+    room_view.put_row(edit frame, tile, row, runs)
+  }
+}
+
+// A stove that's boxed in may face a wall. A spot that follows it there is marked on the stove.
+fn marked_tile(setup: Setup, cook: Cook) -> Tile? {
+  spot = try setup.waiting_spot(cook)
+  Tile { x: spot.x.clamp(0, floor.columns - 1), y: spot.y.clamp(0, floor.rows - 1) }
 }
 
 fn draw_collisions(edit frame: Frame, setup: Setup, report: Review) {
@@ -81,8 +118,9 @@ fn draw_collisions(edit frame: Frame, setup: Setup, report: Review) {
 fn draw_notes(edit frame: Frame, last_try: Review?) {
   frame.put(side_column, 13, " 5°   heat, with every stove lit", paint.faint)
   frame.put(side_column, 14, "[5°]  where a station's cook stands", paint.faint)
+  frame.put(side_column, 15, " @Bo  waiting spot (pick with A-D)", paint.faint)
   if last_try is not none {
-    frame.put(side_column, 15, " ×5   collisions on your last try", paint.faint)
+    frame.put(side_column, 16, " ×5   collisions on your last try", paint.faint)
   }
 
   width = paint.screen_columns - side_column - 1
@@ -107,7 +145,7 @@ fn suggestion(last_try: Review?) -> Text {
   "From the review: {commonest}"
 }
 
-fn draw_roster(edit frame: Frame, setup: Setup, selected: Station) {
+fn draw_roster(edit frame: Frame, setup: Setup, selected: Pick) {
   frame.put(side_column, 2, "WHO COOKS", paint.strong)
   for cook in Cook.all {
     frame.put(cook_column(cook), 2, paint.centered(cook.title, 5), paint.cook_style(cook))
@@ -115,9 +153,9 @@ fn draw_roster(edit frame: Frame, setup: Setup, selected: Station) {
 
   for index, station in Station.all {
     row = 3 + index
-    marker = if station == selected { ">" } else { " " }
+    marker = if selected == :station(station) { ">" } else { " " }
     frame.put(side_column, row, "{marker}{index + 1} {station.title.pad_end(6)}", Style {
-      reverse: station == selected,
+      reverse: selected == :station(station),
     })
 
     if not stoves.has(station) {
@@ -146,12 +184,19 @@ fn draw_roster(edit frame: Frame, setup: Setup, selected: Station) {
 
 fn cook_column(cook: Cook) -> Int { side_column + 11 + 6 * Int(cook) }
 
-fn draw_crew(edit frame: Frame) {
+fn draw_crew(edit frame: Frame, selected: Pick) {
   for index, cook in Cook.all {
-    frame.put_row(1, paint.lower_row + index, [
-      Run { text: "{cook.name[..1]}  ", style: paint.strong },
-      Run { text: cook.title.pad_end(6), style: paint.cook_style(cook) },
-      Run { text: "{cook.skills[0].name}, {cook.skills[1].name}".pad_end(14) },
+    is_picked = selected == :cook(cook)
+    frame.put_row(0, paint.lower_row + index, [
+      Run {
+        text: "{if is_picked { ">" } else { " " }}{cook.title[..1]} ",
+        style: Style { ..paint.strong, reverse: is_picked },
+      },
+      Run {
+        text: cook.title.pad_end(4),
+        style: Style { ..paint.cook_style(cook), reverse: is_picked },
+      },
+      Run { text: " {cook.skills[0].name}, {cook.skills[1].name}".pad_end(13) },
       Run { text: cook.quirk, style: paint.faint },
     ])
   }

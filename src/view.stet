@@ -83,7 +83,7 @@ fn handle_setup(edit app: App) {
   proved require app.phase is :organizing
 
   for index, station in Station.all {
-    if is_typed(Char(u8('1' + index))) { app.selected = station }
+    if is_typed(Char(u8('1' + index))) { app.selected = :station(station) }
   }
 
   for direction in Direction.all {
@@ -92,10 +92,11 @@ fn handle_setup(edit app: App) {
 
   for cook in Cook.all {
     if is_typed(Char(cook.name[0])) { app.organize(:toggle(cook)) }
+    if is_typed(Char(cook.title[0])) { app.selected = :cook(cook) }
   }
 
   if ui.is_pressed(:tab) { app.select_next() }
-  if is_typed('r') { app.organize(:turn) }
+  if is_typed('r') { app.organize(:turn_or_reset) }
   if is_typed('+') or is_typed('=') { app.organize(:limit(1)) }
   if is_typed('-') { app.organize(:limit(-1)) }
   if ui.is_pressed(:enter) { app.open(app.tonight.orders()) }

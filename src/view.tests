@@ -12,6 +12,7 @@ const up = "\x1b[A"
 const down = "\x1b[B"
 const escape = "\x1b"
 const right = "\x1b[C"
+const left = "\x1b[D"
 
 type Player { app: App, session: ui.Session }
 
@@ -72,7 +73,10 @@ test "keys pick, move and turn a station" {
   expect player.app.setup.layout.placement(:fryer)
     == floor.Placement { tile: floor.Tile { x: 5, y: 1 }, facing: :left }
   expect player.press("\t").contains(">5 Pots")
-  expect player.press("\t\t").contains(">1 Grill")
+  for picked in [">6 Shelf", ">A Ada", ">B Bo", ">C Cruz", ">D Dot", ">1 Grill"] {
+    screen = player.press("\t")
+    expect screen.contains(picked) and screen.count(">") == 1
+  }
 }
 
 test "a cook's initial assigns them to the picked station, or takes them off it" {
@@ -408,7 +412,7 @@ fn Player.with_kitchen(staffs: [Staff; 5], limit: Limit, seed: u64) -> Player {
   var player = Player.new(seed)
   player.app.organize(:limit(limit - player.app.setup.limit))
   for index, stove in stoves {
-    player.app.selected = stove
+    player.app.selected = :station(stove)
     for cook in Cook.all {
       is_wanted = ((staffs[index] >> Int(cook)) & 1) == 1
       if player.app.setup.covers(cook, stove) != is_wanted { player.app.organize(:toggle(cook)) }
@@ -440,4 +444,76 @@ test "slow service calls for more orders just when the limit can be raised" {
   screen = player.press("s")
   expect screen.contains("But some tables waited too long.")
   expect screen.contains("Try starting more orders at once.") == (limit < 10)
+}
+
+// The three rows of a tile on the plan.
+fn tile_on(screen: Str, x: Int, y: Int) -> List<Text> {
+  screen.lines()[2 + 3 * y..5 + 3 * y]
+    .map(line => Text(line.char_list()[1 + 5 * x..6 + 5 * x].map(char => "{char}").join("").trim()))
+}
+
+test "a capital picks a cook, whose keys are shown, and small initials then do nothing" {
+  cook = each(Cook.all)
+  var player = Player.new()
+  screen = player.press("{cook.title[..1]}abcd")
+  expect screen.contains(">{cook.title[..1]} {cook.title}") and player.app.setup == Setup.new()
+  expect screen.lines()[23].trim()
+    == "1-6 pick  ←↑↓→ spot  r reset  +- limit  Enter open  ? help  q quit"
+  expect player.press("+").contains("- 6 +")
+  expect player.press("2").contains("r turn  a-d assign")
+}
+
+test "Ada's spot jumps the pillar, and she waits there" {
+  var player = Player.new(7)
+  expect tile_on(player.screen(), 3, 1) == ["@Ada", "[16°]", ""]
+  plan = player.press("A{down}")
+  expect tile_on(plan, 3, 1)[0] == "" and tile_on(plan, 3, 3) == ["@Ada", "3°", ""]
+  screen = player.press("\rs")
+  expect summary_on(screen) == "3.0 11 of 30 plates cold · 73 collisions · 8 trips to the walk-in"
+  expect player.select("T3's burger").contains("sat for 7m00:")
+}
+
+// The review's rating, and its line of counts.
+fn summary_on(screen: Str) -> Text {
+  "{screen.lines()[1].words().list()[1]} {screen.lines()[2].trim()}"
+}
+
+test "a spot that all four share shows each of them, with its heat and collisions" {
+  var player = Player.new(7)
+  plan = player.press("\rsrB{left}C{left}{left}D{right}")
+  expect tile_on(plan, 3, 1) == ["@ABCD", "[16°]", "×15"]
+}
+
+const fryer_on_cruz = "C{right}{up}4{right}"
+
+test "a covered spot is shown, and keeps the kitchen shut" {
+  var player = Player.new(7)
+  screen = player.press("{fryer_on_cruz}\r")
+  expect screen.contains(
+    "You can't open yet: there's no way from the walk-in to Cruz's waiting spot."
+  )
+  expect tile_on(screen, 6, 0) == ["Fryer", "4 ▼", "@Cruz"] and player.app.phase is :organizing
+}
+
+test "once it's reset, it's the front of the moved stove" {
+  var player = Player.new(7)
+  expect tile_on(player.press("{fryer_on_cruz}Cr"), 6, 1)[0] == "@Cruz"
+  expect summary_on(player.press("\rs"))
+    == "2.5 11 of 30 plates cold · 77 collisions · 9 trips to the walk-in"
+}
+
+test "a covered spot doesn't matter on its cook's night off" {
+  var player = Player.new(7)
+  expect not player.press("{fryer_on_cruz}cb5cb").contains("@C")
+  expect summary_on(player.press("\rs"))
+    == "2.3 14 of 30 plates cold · 59 collisions · 6 trips to the walk-in"
+}
+
+test "a spot that follows a stove into the wall is still shown, and can be moved out" {
+  // The range hops down the far side, and the pots box it into the bottom corner.
+  var player = Player.new()
+  plan = player.press("4{right}5{right}{right}2{right}{right}{down}")
+  expect player.app.setup.waiting_spot(:bo)?.fixture() == :wall
+  expect tile_on(plan, 7, 4) == ["Range", "2 ▼", "@Bo"]
+  expect tile_on(player.press("B{up}"), 7, 0)[0] == "@Bo"
 }
