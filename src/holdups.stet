@@ -3,6 +3,7 @@ part of service
 
 pub type Holdup =
   | cooling_off(Cook, Grievance)
+  | on_break(Cook)
   | collision(Cook, Cook)
   | busy(Cook)  // with another dish
   | no_pan
@@ -26,8 +27,13 @@ fn Service.why_neglected(self, food: Dish) -> Holdup {
     :no_pan => food.done == 0 and @pans(food.item.stove).size >= pans_per_stove
     :cooling_off(cook, grievance) => @setup.covers(cook, food.item.stove)
       and any absent in @workers {
-        absent.cook == cook and absent.is_cooling_off() and absent.grievance == grievance
+        absent.cook == cook
+          and absent.is_cooling_off()
+          and not absent.is_on_break
+          and absent.grievance == grievance
       }
+    :on_break(cook) => @setup.covers(cook, food.item.stove)
+      and any absent in @workers { absent.cook == cook and absent.is_on_break }
     :busy(cook) => @setup.covers(cook, food.item.stove) and every other in @workers {
       if @setup.covers(other.cook, food.item.stove) { not other.is_cooling_off() }
     }
@@ -39,6 +45,7 @@ fn Service.why_neglected(self, food: Dish) -> Holdup {
   // If the whole station is in the walk-in, a free pan wouldn't have helped.
   if @lacks_pan(food) and not staff.all(other => other.is_cooling_off()) { return :no_pan }
   if staff.first_where(other => other.is_cooling_off()) is some(absent) {
+    if absent.is_on_break { return :on_break(absent.cook) }
     return :cooling_off(absent.cook, absent.grievance)
   }
 

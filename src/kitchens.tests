@@ -13,6 +13,7 @@ pub type Change =
   | turn(Station)
   | toggle(Cook, Station)
   | move_spot(Cook, Direction)
+  | cycle_breaks(Cook)
 
 pub fn changed_setup(changes: [Change], limit: Limit) -> Setup {
   changed(Setup { ..Setup.new(), limit }, changes)
@@ -27,6 +28,7 @@ fn changed(take current: Setup, changes: [Change]) -> Setup {
       :turn(station) => next.layout.turn(station)
       :toggle(cook, station) => next.toggle(cook, station)
       :move_spot(cook, direction) => next.move_spot(cook, direction)
+      :cycle_breaks(cook) => next.cycle_breaks(cook)
     }
 
     if next.problem() is none { current = next }
@@ -49,10 +51,11 @@ pub fn scrambled(seed: Int) -> Setup {
   changed_setup(changes, rng.between(1, 10))
 }
 
-// Gives the cooks random waiting spots.
+// Gives the cooks random waiting spots and break settings.
 pub fn with_habits(kitchen: Setup, seed: Int) -> Setup {
   var rng = random.new(u64(seed)), changes = List<Change>()
   for cook in Cook.all {
+    for _ in 0..rng.below(5) { changes.push(:cycle_breaks(cook)) }
     for _ in 0..rng.below(12) { changes.push(:move_spot(cook, Direction.all[rng.below(4)])) }
   }
 

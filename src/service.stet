@@ -1,6 +1,6 @@
 // One night's service, a tick at a time. It uses no ports and no chance, so the same kitchen and
 // the same orders always give the same night.
-part dispatch, holdups, turns, waits
+part breaks, dispatch, holdups, turns, waits
 
 import ./crew { Cook }
 import ./dish { Dish, DishId, Item }
@@ -13,7 +13,7 @@ import ./station { Station, pans_per_stove, stoves }
 import ./ticket { Ticket, is_planned }
 import ./worker { Grievance, Worker }
 
-// A cook set off for the walk-in.
+// A cook boiled over, and set off for the walk-in.
 pub data Trip { at: Int, cook: Cook, grievance: Grievance }
 
 pub type Service {
@@ -25,6 +25,7 @@ pub type Service {
   pub readonly now: Int = 0,
   pub readonly slips: List<Slip> = [],
   pub readonly trips: List<Trip> = [],
+  pub readonly breaks: List<Break> = [],
   // Where each collision happened.
   pub readonly collisions: List<Tile> = [],
 }
@@ -134,6 +135,7 @@ pub fn Service.tick(edit self) {
   }
 
   @hand_out_jobs()
+  @offer_break()
   spec dealt = self
   var holdups = @neglected()
   @now += 1

@@ -184,6 +184,46 @@ test "a station stops while its only cook is away, and goes on if it has another
   expect was_worked == has_backup
 }
 
+// Nothing has been ordered, everyone takes a break at 40%, and they have exactly these tempers.
+fn idle_crew(tempers: [Int]) -> Service {
+  kitchen = Setup { ..Setup.new(), break_settings: [:at_40; 4] }
+  var service = Service.new(kitchen, [Order { at: 500, items: [:mussels] }])
+  for index, temper in tempers {
+    while service.workers[index].temper() < temper { service.workers[index].feel_heat(4) }
+  }
+
+  service
+}
+
+fn first_break(tempers: [Int]) -> Cook? {
+  var service = idle_crew(tempers)
+  service.tick()
+  service.breaks.first()?.cook
+}
+
+test first_break {
+  [399, 399, 399, 399] => none
+  [399, 399, 400, 399] => :cruz
+  [400, 500, 400, 501] => :dot
+  [400, 500, 500, 500] => :bo
+}
+
+test "a cook who's bumped past boiling on the way to a break is still just on a break" {
+  // Ada runs into Dot, who boils over without waiting for her to come back.
+  var service = idle_crew([999, 0, 0, 998])
+  service.tick()
+  expect service.worker(:ada).temper() > 1000 and service.worker(:ada).is_on_break
+  while service.worker(:ada).is_on_break { service.tick() }
+  expect service.trips.map(trip => (trip.at, trip.cook)) == [(1, :dot)]
+}
+
+test "a cook who has boiled over doesn't hold up a break" {
+  var service = idle_crew([0, 400, 0, 1000])
+  service.workers[3].storm_off()
+  service.tick()
+  expect service.breaks == [Break { at: 1, cook: :bo }]
+}
+
 // Compares two ticks by what a player could see.
 fn check_tick(before: Service, after: Service) {
   expect after.rail.open_count() <= after.setup.limit
@@ -248,6 +288,12 @@ fn check_steps(before: Service, dealt: Service, after: Service) {
 fn with_jobs(take service: Service) -> Service {
   service.hand_out_jobs()
   service
+}
+
+// The same, once any break has begun.
+fn with_break(take dealt: Service) -> Service {
+  dealt.offer_break()
+  dealt
 }
 
 // Counts from the tickets, since the code under test relies on `pans`.
@@ -318,6 +364,55 @@ fn check_jobs(before: Service, dealt: Service) {
   }
 }
 
+// Goes through the tickets, and shares none of the helpers that the code under test uses.
+fn Service.qualifies_for_break(self, person: Worker) -> Bool {
+  threshold = match @setup.break_setting(person.cook) {
+    :no_breaks => return false
+    :at_80 => 800
+    :at_60 => 600
+    :at_40 => 400
+    :at_20 => 200
+  }
+
+  if person.task != :idle or person.temper() < threshold { return false }
+  for number, order in @rail.tickets {
+    for index, food in order.dishes {
+      id = DishId { ticket: number, dish: index }
+      if order.status != :started or not @setup.covers(person.cook, food.item.stove) { continue }
+      if @workers.any(other => other.task == :dish(id)) { continue }
+      if food.done == 0 {
+        if food.start <= @now + 12 and @pans_taken(food.item.stove) < 2 { return false }
+      } else if food.stage() != :ready {
+        if Dish { ..food, done: food.done + 12 }.stage() != :cooking { return false }
+      }
+    }
+  }
+
+  true
+}
+
+// Breaks begin and end just when they should, one at a time, and each is recorded.
+fn check_breaks(dealt: Service, after: Service) {
+  is_taken = dealt.workers.any(other => other.is_on_break)
+  next = dealt.workers
+    .filter(person => not is_taken and dealt.qualifies_for_break(person))
+    .sorted_by(person => (-person.temper(), person.cook.title))
+    .first_items(1)
+    .map(person => person.cook)
+  expect after.breaks == dealt.breaks + next.map(cook => Break { at: after.now, cook })
+  expect after.workers.count(person => person.is_on_break) <= 1
+  for index, person in after.workers {
+    was = dealt.workers[index]
+    expect person.is_on_break
+      == (next.has(person.cook) or was.is_on_break and person.is_cooling_off())
+
+    // They set off in that same tick.
+    if next.has(person.cook) {
+      expect person.tile != was.tile or person.blocked_by is not none or person.task == :cooling
+    }
+  }
+}
+
 // A stove's first cook is the first who knows it, or else the first of all.
 fn first_cook(kitchen: Setup, stove: Station) -> Cook? {
   staff = Cook.all.filter(cook => kitchen.covers(cook, stove))
@@ -344,9 +439,14 @@ fn check_slips(before: Service, dealt: Service, after: Service) {
     its_cook = dealt.workers.first_where(other => other.task == :dish(slip.id))?.cook
     lacks_pan = food.done == 0 and dealt.pans_taken(stove) == 2
     match slip.holdup {
-      :cooling_off(cook, grievance) => {
-        expect before.setup.covers(cook, food.item.stove) and before.worker(cook).is_cooling_off()
-        expect before.trips.last_where(trip => trip.cook == cook)?.grievance == grievance
+      :cooling_off(cook, _) | :on_break(cook) => {
+        expect staff.first_where(other => other.is_cooling_off())?.cook == cook
+        expect dealt.worker(cook).is_on_break == (slip.holdup == :on_break(cook))
+        if slip.holdup is :cooling_off(_, grievance) {
+          expect before.worker(cook).is_cooling_off()
+          expect before.trips.last_where(trip => trip.cook == cook)?.grievance == grievance
+        }
+
         expect its_cook is none and staff.all(other => other.task != :idle or lacks_pan)
 
         // A full stove gets the blame, unless a free pan wouldn't have helped.
@@ -476,12 +576,14 @@ fn check_night(kitchen: Setup, evening: Night) {
   while not service.is_over() {
     before = service
     dealt = with_jobs(before)
+    ready = with_break(dealt)
     service.tick()
     check_jobs(before, dealt)
-    check_tick(before, service)
-    check_steps(before, dealt, service)
-    check_slips(before, dealt, service)
-    check_tempers(before, service)
+    check_breaks(dealt, service)
+    check_tick(ready, service)
+    check_steps(before, ready, service)
+    check_slips(before, ready, service)
+    check_tempers(ready, service)
     expect service.now < 10_000
   }
 
@@ -519,7 +621,7 @@ test "so it does whatever habits the cooks are given" {
 
 test "so it does when everyone waits on one tile" {
   set_time_limit(120s)
-  var kitchen = Setup.new()
+  var kitchen = Setup { ..Setup.new(), break_settings: [each(:no_breaks, :at_20); 4] }
   spot = each(floor.tiles.filter(tile => kitchen.layout.is_floor(tile)))
   for cook in Cook.all { kitchen.moved_spots[cook] = spot }
   check_night(kitchen, Night { seed: 1 })

@@ -7,12 +7,22 @@ import ./station { Station, stoves }
 // The stoves hold ten pans between them, so an eleventh order could never be cooking.
 pub type Limit = Int where 1 <= it <= 10
 
+// A cook may take a break once their temper is `percent` of the way to boiling over.
+pub table BreakSetting | percent: Size? {
+  no_breaks            | none
+  at_80                | 80
+  at_60                | 60
+  at_40                | 40
+  at_20                | 20
+}
+
 pub data Setup {
   layout: Layout,
   roster: Set<(Cook, Station)>,
   limit: Limit,
   // The waiting spots that the player has moved.
   moved_spots: Map<Cook, Tile> = Map(),
+  break_settings: [BreakSetting; 4] = [:no_breaks; 4],
 }
 
 pub type Problem = unreachable(Station) | pass_cut_off | unstaffed(Station) | spot_cut_off(Cook)
@@ -63,6 +73,13 @@ pub fn Setup.move_spot(edit self, cook: Cook, direction: Direction) {
 }
 
 pub fn Setup.reset_spot(edit self, cook: Cook) { _ = @moved_spots.swap_remove(cook) }
+
+pub fn Setup.break_setting(self, cook: Cook) -> BreakSetting { @break_settings[Int(cook)] }
+
+pub fn Setup.cycle_breaks(edit self, cook: Cook) {
+  next = (Int(@break_setting(cook)) + 1) % BreakSetting.all.size
+  @break_settings[Int(cook)] = BreakSetting.all[next]
+}
 
 // Returns the first thing that keeps the kitchen from opening.
 pub fn Setup.problem(self) -> Problem? {

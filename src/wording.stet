@@ -6,6 +6,7 @@ import ./setup { Setup }
 pub fn brief(holdup: Holdup, item: Item) -> Text {
   match holdup {
     :cooling_off(cook, _) => "{cook.title} cooling off"
+    :on_break(cook) => "{cook.title} on a break"
     :collision(cook, other) => "{cook.title} bumped {other.title}"
     :busy(cook) => "{cook.title} tied up"
     :no_pan => "{item.stove.name} full"
@@ -19,6 +20,7 @@ pub fn full(holdup: Holdup, item: Item) -> Text {
   match holdup {
     :cooling_off(cook, :heat) => "{cook.title} was cooling off from the heat"
     :cooling_off(cook, :collisions) => "{cook.title} was cooling off from collisions"
+    :on_break(cook) => "{cook.title} was on a break"
     :collision(cook, other) => "{cook.title} ran into {other.title}"
     :busy(cook) => "{cook.title} was busy with other dishes"
     :no_pan => "no pan was free at the {stove}"
@@ -36,6 +38,7 @@ pub fn advice(holdup: Holdup, item: Item, kitchen: Setup) -> Text {
   match holdup {
     :cooling_off(cook, :heat) => "Give {cook.title} a cooler spot{or_add_cook}."
     :cooling_off(cook, :collisions) => "Clear {cook.title}'s aisle{or_add_cook}."
+    :on_break(cook) => "Give {cook.title} fewer breaks{or_add_cook}."
     :collision(_, other) =>
       "Move the spot where {other.title} stands out of the way to the {stove}."
     :busy(_) if can_add_cook and can_start_fewer =>

@@ -8,6 +8,7 @@ import ./station
 test full {
   :cooling_off(:bo, :heat), :salmon       => "Bo was cooling off from the heat"
   :cooling_off(:bo, :collisions), :salmon => "Bo was cooling off from collisions"
+  :on_break(:bo), :salmon                 => "Bo was on a break"
   :collision(:ada, :dot), :salmon         => "Ada ran into Dot"
   :busy(:cruz), :salmon                   => "Cruz was busy with other dishes"
   :no_pan, :salmon                        => "no pan was free at the range"
@@ -17,6 +18,7 @@ test full {
 
 test brief {
   :cooling_off(:bo, :heat), :burger => "Bo cooling off"
+  :on_break(:bo), :burger           => "Bo on a break"
   :collision(:ada, :dot), :burger   => "Ada bumped Dot"
   :busy(:cruz), :burger             => "Cruz tied up"
   :no_pan, :burger                  => "grill full"
@@ -49,6 +51,8 @@ test oven_advice {
   :cooling_off(:dot, :heat), 4, 1       => "Give Dot a cooler spot."
   :cooling_off(:dot, :collisions), 3, 5 => "Clear Dot's aisle, or put another cook on the oven."
   :cooling_off(:dot, :collisions), 4, 5 => "Clear Dot's aisle."
+  :on_break(:dot), 3, 5                 => "Give Dot fewer breaks, or put another cook on the oven."
+  :on_break(:dot), 4, 5                 => "Give Dot fewer breaks."
   :busy(:dot), 3, 2                     => "Put another cook on the oven, or start fewer orders at once."
   :busy(:dot), 3, 1                     => "Put another cook on the oven."
   :busy(:dot), 4, 2                     => "Start fewer orders at once."

@@ -15,6 +15,7 @@ const elbow_points = 8
 const grains_per_point = 1_000_000
 
 // A cook who is `storming` is on the way to the walk-in, and one who is `cooling` is inside it.
+// That goes for a break too.
 pub type Task = idle | dish(DishId) | storming | cooling
 
 pub type Grievance = heat | collisions
@@ -23,10 +24,11 @@ pub type Worker {
   pub readonly cook: Cook,
   pub readonly tile: Tile,
   pub readonly task: Task = :idle,
+  pub readonly is_on_break: Bool = false,
   points: Size = 0,
   // How much of that temper came from the heat. The rest came from collisions.
   heat_grains: Size = 0,
-  // What did the most to send them to the walk-in, the last time that they went.
+  // What did the most to send them to the walk-in, the last time that they boiled over.
   pub readonly grievance: Grievance = :heat,
   // Who they've just run into. They squeeze past on their next step.
   pub readonly blocked_by: Cook? = none,
@@ -109,6 +111,13 @@ pub fn Worker.storm_off(edit self) {
   @blocked_by = none
 }
 
+pub fn Worker.begin_break(edit self) {
+  proved require @task == :idle
+
+  @task = :storming
+  @is_on_break = true
+}
+
 pub fn Worker.enter_walk_in(edit self) { @task = :cooling }
 
 pub fn Worker.cool_down(edit self) {
@@ -118,7 +127,10 @@ pub fn Worker.cool_down(edit self) {
   claim @task == if @temper() == 0 { :idle } else { old @task }
 
   @calm_down(walk_in_relief)
-  if @temper() == 0 { @task = :idle }
+  if @temper() == 0 {
+    @task = :idle
+    @is_on_break = false
+  }
 }
 
 test "the same heat and the same bump wear different cooks down differently" {
