@@ -12,7 +12,7 @@ pub type Phase = organizing | serving(Service) | reviewing(Review)
 pub type Pick = station(Station) | cook(Cook)
 
 // All but the limit are changes to the selected station or cook.
-pub type Change = move(Direction) | turn_or_reset | toggle(Cook) | limit(Int)
+pub type Change = move(Direction) | turn_or_reset | toggle(Cook) | cycle_breaks | limit(Int)
 
 // `period` is the real time that a tick takes.
 pub table Speed | period: Duration {
@@ -64,7 +64,8 @@ pub fn App.organize(edit self, change: Change) {
     (:station(station), :toggle(cook)) => @setup.toggle(cook, station)
     (:cook(cook), :move(direction)) => @setup.move_spot(cook, direction)
     (:cook(cook), :turn_or_reset) => @setup.reset_spot(cook)
-    (:cook(_), :toggle(_)) => {}
+    (:cook(cook), :cycle_breaks) => @setup.cycle_breaks(cook)
+    (:station(_), :cycle_breaks) | (:cook(_), :toggle(_)) => {}
     (_, :limit(step)) => @setup.change_limit(step)
   }
 }

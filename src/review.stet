@@ -110,7 +110,13 @@ fn causes(order: Ticket, slips: [Slip], sat: Int) -> List<Cause> {
 }
 
 // `setup` is the kitchen that ran that night, which the advice has to fit.
-pub data Review { setup: Setup, visits: List<Visit>, trips: Size, collisions: List<Tile> }
+pub data Review {
+  setup: Setup,
+  visits: List<Visit>,
+  trips: Size,
+  breaks: Size,
+  collisions: List<Tile>,
+}
 
 pub fn Review.new(dinner: Service) -> Review {
   require dinner.is_over()
@@ -122,7 +128,13 @@ pub fn Review.new(dinner: Service) -> Review {
     dinner.orders.size,
     number => visit(dinner, number) else panic("every table was served"),
   )
-  Review { setup: dinner.setup, visits, trips: dinner.trips.size, collisions: dinner.collisions }
+  Review {
+    setup: dinner.setup,
+    visits,
+    trips: dinner.trips.size,
+    breaks: dinner.breaks.size,
+    collisions: dinner.collisions,
+  }
 }
 
 pub fn Review.cold_plates(self) -> List<ColdPlate> {

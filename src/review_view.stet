@@ -65,10 +65,11 @@ fn draw_summary(edit frame: Frame, report: Review, previous: Int?) {
 
   cold = "{report.cold_plates().size} of {report.visits.sum(visit => visit.plates)} plates cold"
   trips = report.trips.with_noun("trip", "trips")
+  breaks = if report.breaks > 0 { " · {report.breaks.with_noun("break", "breaks")}" } else { "" }
   frame.put(
     1,
     2,
-    "{cold} · {report.collisions.size.with_noun("collision", "collisions")} · {trips} to the walk-in",
+    "{cold} · {report.collisions.size.with_noun("collision", "collisions")} · {trips} to the walk-in{breaks}",
     paint.plain,
   )
 }

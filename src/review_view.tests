@@ -28,7 +28,7 @@ fn rough_night() -> Review {
     Visit { wait: 175, plates: 4, cold_plates: [] },
   ]
 
-  Review { setup: Setup.new(), visits, trips: 1, collisions: [] }
+  Review { setup: Setup.new(), visits, trips: 1, breaks: 0, collisions: [] }
 }
 
 test "the summary has the rating, and each table's stars and wait" {
@@ -36,6 +36,10 @@ test "the summary has the rating, and each table's stars and wait" {
   expect lines[1] == "★★★☆☆ 3.6  Good food, when it's warm.  Last try: 2.9"
   expect lines[2] == "1 of 9 plates cold · 0 collisions · 1 trip to the walk-in"
   expect lines[4..7] == ["Table  T1   T2   T3", "Stars  5★   3★   3★", "Wait   10m  11m  30m"]
+}
+
+test "a single break is counted too" {
+  expect lines_of(Review { ..rough_night(), breaks: 1 }, 0, none)[2].ends_with("walk-in · 1 break")
 }
 
 test "the times in a plate's trace add up to its wait, even if its holdups don't all fit" {
@@ -54,7 +58,8 @@ test "the times in a plate's trace add up to its wait, even if its holdups don't
 test "a night with no cold plate is flawless only if nobody waited too long" {
   wait = each(150, 151)
   visits = [Visit { wait, plates: 2, cold_plates: [] }]
-  lines = lines_of(Review { setup: Setup.new(), visits, trips: 0, collisions: [] }, 0, none)
+  lines =
+    lines_of(Review { setup: Setup.new(), visits, trips: 0, breaks: 0, collisions: [] }, 0, none)
   expect lines[9] == "Not one cold plate. Everything was hot at once."
   expect lines[1].contains("5.0  A flawless service.") == (wait == 150)
   expect lines[10].contains("some tables waited too long") == (wait == 151)

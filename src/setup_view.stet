@@ -18,7 +18,7 @@ pub fn draw(edit frame: Frame, setup: Setup, selected: Pick, last_try: Review?) 
   if last_try is some(report) { draw_collisions(edit frame, setup, report) }
   draw_notes(edit frame, last_try)
   draw_roster(edit frame, setup, selected)
-  draw_crew(edit frame, selected)
+  draw_crew(edit frame, setup, selected)
 
   if setup.problem() is some(problem) {
     frame.put(1, 22, "You can't open yet: {describe(problem)}", paint.bad)
@@ -26,7 +26,7 @@ pub fn draw(edit frame: Frame, setup: Setup, selected: Pick, last_try: Review?) 
 
   keys: List<(Str, Str)> = match selected {
     :station(_) => [("1-6", "pick"), ("←↑↓→", "move"), ("r", "turn"), ("a-d", "assign")]
-    :cook(_) => [("1-6", "pick"), ("←↑↓→", "spot"), ("r", "reset")]
+    :cook(_) => [("1-6", "pick"), ("←↑↓→", "spot"), ("r", "reset"), ("t", "breaks")]
   }
 
   paint.key_bar(
@@ -184,9 +184,14 @@ fn draw_roster(edit frame: Frame, setup: Setup, selected: Pick) {
 
 fn cook_column(cook: Cook) -> Int { side_column + 11 + 6 * Int(cook) }
 
-fn draw_crew(edit frame: Frame, selected: Pick) {
+fn draw_crew(edit frame: Frame, setup: Setup, selected: Pick) {
   for index, cook in Cook.all {
     is_picked = selected == :cook(cook)
+    breaks = match setup.break_setting(cook).percent {
+      some(percent) => Run { text: "break {percent}%", style: paint.warning }
+      none => Run { text: "no breaks" }
+    }
+
     frame.put_row(0, paint.lower_row + index, [
       Run {
         text: "{if is_picked { ">" } else { " " }}{cook.title[..1]} ",
@@ -197,7 +202,8 @@ fn draw_crew(edit frame: Frame, selected: Pick) {
         style: Style { ..paint.cook_style(cook), reverse: is_picked },
       },
       Run { text: " {cook.skills[0].name}, {cook.skills[1].name}".pad_end(13) },
-      Run { text: cook.quirk, style: paint.faint },
+      Run { text: cook.quirk.pad_end(12), style: paint.faint },
+      breaks,
     ])
   }
 }

@@ -97,6 +97,7 @@ fn handle_setup(edit app: App) {
 
   if ui.is_pressed(:tab) { app.select_next() }
   if is_typed('r') { app.organize(:turn_or_reset) }
+  if is_typed('t') { app.organize(:cycle_breaks) }
   if is_typed('+') or is_typed('=') { app.organize(:limit(1)) }
   if is_typed('-') { app.organize(:limit(-1)) }
   if ui.is_pressed(:enter) { app.open(app.tonight.orders()) }

@@ -458,7 +458,7 @@ test "a capital picks a cook, whose keys are shown, and small initials then do n
   screen = player.press("{cook.title[..1]}abcd")
   expect screen.contains(">{cook.title[..1]} {cook.title}") and player.app.setup == Setup.new()
   expect screen.lines()[23].trim()
-    == "1-6 pick  ←↑↓→ spot  r reset  +- limit  Enter open  ? help  q quit"
+    == "1-6 pick  ←↑↓→ spot  r reset  t breaks  +- limit  Enter open  ? help  q quit"
   expect player.press("+").contains("- 6 +")
   expect player.press("2").contains("r turn  a-d assign")
 }
@@ -516,4 +516,63 @@ test "a spot that follows a stove into the wall is still shown, and can be moved
   expect player.app.setup.waiting_spot(:bo)?.fixture() == :wall
   expect tile_on(plan, 7, 4) == ["Range", "2 ▼", "@Bo"]
   expect tile_on(player.press("B{up}"), 7, 0)[0] == "@Bo"
+}
+
+// What the crew list says of each cook's breaks.
+fn settings_on(screen: Str) -> List<Text> {
+  screen.lines()[paint.lower_row..22].map(line => Text(line[32..41]))
+}
+
+test "t cycles the picked cook's breaks, and does nothing to a station" {
+  var player = Player.new()
+  _ = player.press("tB")
+  expect player.app.setup == Setup.new()
+  for setting in ["break 80%", "break 60%", "break 40%", "break 20%", "no breaks"] {
+    expect settings_on(player.press("t")) == ["no breaks", setting, "no breaks", "no breaks"]
+  }
+}
+
+test "a spot that's reset and breaks that have come full circle leave the kitchen as it began" {
+  var player = Player.new(7)
+  expect summary_on(player.press("A{down}rtttttb1t\rs"))
+    == "2.5 12 of 30 plates cold · 69 collisions · 10 trips to the walk-in"
+  expect player.app.setup == Setup.new()
+}
+
+test "breaks at 40% save most trips, and are counted apart from them" {
+  var player = Player.new(7)
+  _ = player.press("AtttBtttCtttDttt\r")
+  while player.dinner().breaks.size < 3 { player.app.tick() }
+  expect player.dinner().breaks.map(taken => taken.cook) == [:bo, :dot, :bo]
+  screen = player.press("s")
+  expect summary_on(screen)
+    == "3.6 7 of 30 plates cold · 88 collisions · 3 trips to the walk-in · 14 breaks"
+  expect waits_on(screen) == "13m 14m 15m 10m 22m 7m 9m 21m 14m"
+}
+
+test "spots and breaks work together, and last through later nights, retries and nights off" {
+  var player = Player.new(7)
+  plan = player.press("A{down}tttB{down}{down}tttC{right}{up}tttD{down}{down}{left}ttt")
+  kitchen = copy player.app.setup
+  expect summary_on(player.press("\rs"))
+    == "3.8 6 of 30 plates cold · 70 collisions · 1 trip to the walk-in · 8 breaks"
+  wednesday = player.press("n")
+  expect wednesday.contains("Wednesday") and wednesday.lines()[1..] == plan.lines()[1..]
+
+  // Ada sits out a try.
+  expect settings_on(player.press("1ab\rsr"))[0] == "break 40%"
+  _ = player.press("ab")
+  expect player.app.setup == kitchen
+}
+
+test "the review traces a cold plate to a break" {
+  var player = Player.new(29)
+  expect summary_on(player.press("AttttBttttCttttDtttt\rs"))
+    == "3.2 8 of 29 plates cold · 97 collisions · 2 trips to the walk-in · 19 breaks"
+  screen = player.select("T7's schnitzel")
+  expect screen.contains("sat for 6m20:")
+  main_holdup = screen.lines()[17].trim()
+  expect main_holdup.starts_with("2m10") and main_holdup.contains("Cruz was on a break")
+  expect player.advice_for("T7's schnitzel")
+    == "Give Cruz fewer breaks, or put another cook on the fryer."
 }
