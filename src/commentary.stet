@@ -9,7 +9,13 @@ pub data Remark { at: Int, text: Text, tone: Tone }
 
 // The oldest comes first.
 pub fn remarks(dinner: Service) -> List<Remark> {
-  var found = dinner.trips.map(trip => Remark {
+  breaks = dinner.breaks.map(taken => Remark {
+    at: taken.at,
+    text: "{taken.cook.title}: Taking five.",
+    tone: :routine,
+  })
+
+  var found = breaks + dinner.trips.map(trip => Remark {
     at: trip.at,
     text: match trip.grievance {
       :heat => "{trip.cook.title}: I'm roasting! Walk-in!"

@@ -1,4 +1,4 @@
-import ./kitchens { rush, scrambled }
+import ./kitchens { rush, scrambled, with_habits }
 import ./setup { Setup }
 import ./dish
 
@@ -30,7 +30,8 @@ test "the chef doesn't hold a dish that's due to begin" {
 test "what's been said never changes, and the chef holds only a dish that can wait" {
   set_time_limit(120s)
   seed = each(0..20)
-  var dinner = Service.new(scrambled(seed), night.Night { seed: u64(seed) }.orders())
+  kitchen = if each(false, true) { with_habits(scrambled(seed), seed) } else { scrambled(seed) }
+  var dinner = Service.new(kitchen, night.Night { seed: u64(seed) }.orders())
   var earlier = remarks(dinner)
   while not dinner.is_over() {
     dinner.tick()

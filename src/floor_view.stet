@@ -42,6 +42,10 @@ fn pan_text(dinner: Service, id: DishId) -> Text {
 }
 
 pub fn face(person: Worker) -> Str {
+  if person.is_on_break {
+    return if person.blocked_by is none { "-_-" } else { "O_O" }
+  }
+
   if person.task == :cooling {
     return if person.temper() > boiling_point / 2 { ">_<" } else { "-_-" }
   }
@@ -58,7 +62,7 @@ pub fn face(person: Worker) -> Str {
 
 fn hat(dinner: Service, person: Worker) -> Str {
   if person.blocked_by is not none { return "BUMP!" }
-  if person.task == :storming {
+  if person.task == :storming and not person.is_on_break {
     return if dinner.now % 2 == 0 { "#@%!" } else { "%!#@" }
   }
 

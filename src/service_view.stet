@@ -50,7 +50,7 @@ fn draw_remarks(edit frame: Frame, dinner: Service) {
 fn crew_row(dinner: Service, person: Worker) -> List<Run> {
   filled = min(person.temper(), boiling_point) * temper_bar_columns / boiling_point
   mood = match filled {
-    _ if person.task == :cooling => paint.cold
+    _ if person.task == :cooling or person.is_on_break => paint.cold
     0..=4 => paint.good
     5..=7 => paint.warning
     else => paint.bad
@@ -72,6 +72,7 @@ fn crew_row(dinner: Service, person: Worker) -> List<Run> {
 
 fn activity(dinner: Service, person: Worker) -> Text {
   match person.task {
+    _ if person.is_on_break => "on a break"
     :idle => "waiting"
     :storming => "storming off"
     :cooling => "cooling off"

@@ -576,3 +576,25 @@ test "the review traces a cold plate to a break" {
   expect player.advice_for("T7's schnitzel")
     == "Give Cruz fewer breaks, or put another cook on the fryer."
 }
+
+test "a cook on a break says so, and never looks furious, even at 80%" {
+  var player = Player.new(7)
+  _ = player.press("Bt\r")
+  while player.dinner().breaks.is_empty() { player.app.tick() }
+  expect player.screen().contains("Bo: Taking five.")
+  while player.dinner().workers[1].is_on_break {
+    screen = player.screen()
+    bo = player.dinner().workers[1]
+    expect screen.lines()[19].contains("on a break")
+    face = if bo.blocked_by is none { "-_-" } else { "O_O" }
+    expect screen.lines()[19].contains("Bo   {face}")
+    if bo.task == :cooling {
+      expect screen.lines()[4].contains("Bo   -_-")
+    } else {
+      figure = tile_on(screen, bo.tile.x, bo.tile.y).join(" ")
+      expect figure.contains(face) and not figure.contains("#")
+    }
+
+    player.app.tick()
+  }
+}
