@@ -323,7 +323,7 @@ test "with a limit of 1, the review doesn't ask for fewer orders" {
   expect screen.contains("☆ 2.1") and screen.contains("10 of 30 plates cold")
   expect player.advice_for("T9's schnitzel") == "Put another cook on the pots."
   expect player.advice_for("T7's mussels")
-    == "Give Bo a cooler spot, or put another cook on the range."
+    == "Give Bo a cooler spot or more breaks, or put another cook on the range."
 }
 
 test "with a limit of 10, it doesn't ask for more" {
@@ -392,7 +392,11 @@ fn Player.check_advice(edit self) {
     (holdup, stove) = (plate.causes[0].holdup, plate.causes[0].item.stove)
     has_spare_cook = Cook.all.any(cook => not kitchen.covers(cook, stove))
     expect tip.contains("cook on the {stove.name}")
-      == (holdup is :cooling_off(_, _) | :busy(_) and has_spare_cook)
+      == (holdup is :cooling_off(_, _) | :on_break(_) | :busy(_) and has_spare_cook)
+    expect tip.contains("more breaks")
+      == (holdup is :cooling_off(cook, :heat) and kitchen.break_setting(cook) != :at_20)
+    expect tip.contains("fewer breaks") == (holdup is :on_break(_))
+    if holdup is :on_break(cook) { expect kitchen.break_setting(cook) != :no_breaks }
     expect tip.contains("fewer orders") == (holdup is :busy(_) | :no_pan and kitchen.limit > 1)
     tips.push("From the review: {tip}")
     screen = @press(down)
@@ -401,7 +405,7 @@ fn Player.check_advice(edit self) {
   commonest = tips.max_by(tip => tips.count(other => other == tip))
   expected = commonest else "Nothing went cold on your last try."
   expect tip_on(@press("r")) == expected
-  expect tip_on(@press("1a2b3c4d5a{if kitchen.limit == 1 { "+" } else { "-".repeat(9) }}"))
+  expect tip_on(@press("1a2b3c4d5aAtBtCtDt{if kitchen.limit == 1 { "+" } else { "-".repeat(9) }}"))
     == expected
 }
 
@@ -433,6 +437,18 @@ test "so it can with one to four cooks everywhere, and a limit at or near either
   staff: Staff = each(1, 3, 7, 15)
   var player = Player.with_kitchen([staff; 5], each(1, 2, 9, 10), 3)
   while player.app.tonight.day != :saturday { player.app.next_night() }
+  player.check_advice()
+}
+
+test "so it can with every break setting" {
+  set_time_limit(120s)
+  first = each(0..5)
+  var player = Player.new(3)
+  while player.app.tonight.day != :saturday { player.app.next_night() }
+  for index, cook in Cook.all {
+    _ = player.press("{cook.title[..1]}{"t".repeat(first + index)}")
+  }
+
   player.check_advice()
 }
 
@@ -471,6 +487,8 @@ test "Ada's spot jumps the pillar, and she waits there" {
   screen = player.press("\rs")
   expect summary_on(screen) == "3.0 11 of 30 plates cold · 73 collisions · 8 trips to the walk-in"
   expect player.select("T3's burger").contains("sat for 7m00:")
+  expect player.advice_for("T3's burger")
+    == "Give Dot a cooler spot or more breaks, or put another cook on the oven."
 }
 
 // The review's rating, and its line of counts.
@@ -575,6 +593,8 @@ test "the review traces a cold plate to a break" {
   expect main_holdup.starts_with("2m10") and main_holdup.contains("Cruz was on a break")
   expect player.advice_for("T7's schnitzel")
     == "Give Cruz fewer breaks, or put another cook on the fryer."
+  expect player.advice_for("T8's chicken")
+    == "Give Bo a cooler spot, or put another cook on the range."
 }
 
 test "a cook on a break says so, and never looks furious, even at 80%" {

@@ -36,7 +36,9 @@ pub fn advice(holdup: Holdup, item: Item, kitchen: Setup) -> Text {
   can_start_fewer = kitchen.can_change_limit(-1)
   or_add_cook = if can_add_cook { ", or put another cook on the {stove}" } else { "" }
   match holdup {
-    :cooling_off(cook, :heat) => "Give {cook.title} a cooler spot{or_add_cook}."
+    :cooling_off(cook, :heat) if kitchen.break_setting(cook) == :at_20 =>
+      "Give {cook.title} a cooler spot{or_add_cook}."
+    :cooling_off(cook, :heat) => "Give {cook.title} a cooler spot or more breaks{or_add_cook}."
     :cooling_off(cook, :collisions) => "Clear {cook.title}'s aisle{or_add_cook}."
     :on_break(cook) => "Give {cook.title} fewer breaks{or_add_cook}."
     :collision(_, other) =>

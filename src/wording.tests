@@ -47,8 +47,8 @@ fn oven_advice(holdup: Holdup, cooks: Size, limit: Limit) -> Text {
 }
 
 test oven_advice {
-  :cooling_off(:dot, :heat), 1, 1       => "Give Dot a cooler spot, or put another cook on the oven."
-  :cooling_off(:dot, :heat), 4, 1       => "Give Dot a cooler spot."
+  :cooling_off(:dot, :heat), 1, 1       => "Give Dot a cooler spot or more breaks, or put another cook on the oven."
+  :cooling_off(:dot, :heat), 4, 1       => "Give Dot a cooler spot or more breaks."
   :cooling_off(:dot, :collisions), 3, 5 => "Clear Dot's aisle, or put another cook on the oven."
   :cooling_off(:dot, :collisions), 4, 5 => "Clear Dot's aisle."
   :on_break(:dot), 3, 5                 => "Give Dot fewer breaks, or put another cook on the oven."
