@@ -2,7 +2,7 @@
 part of service
 
 // A cook doesn't leave if a dish will need them within this many ticks.
-const break_notice = 2 * night.ticks_per_minute
+pub const break_notice = 2 * night.ticks_per_minute
 
 // A cook began a break in the tick that ended at `at`.
 pub data Break { at: Int, cook: Cook }

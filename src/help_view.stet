@@ -3,9 +3,10 @@ import extra/tui { Frame }
 import ./night { ticks_per_minute }
 import ./paint
 import ./review
+import ./service
 import ./worker
 
-const heading_columns = 14
+const heading_columns = 12
 
 pub fn draw(edit frame: Frame) {
   sections: List<(Text, Text)> = [
@@ -19,22 +20,26 @@ pub fn draw(edit frame: Frame) {
     ),
     (
       "A dish",
-      "A cook fetches it from the shelf and preps it in one of a stove's two pans. It cooks by itself, and then needs a cook to plate it and carry it to the pass. Cooks start the oldest table's dishes first. Idle cooks wait at their first station.",
+      "A cook fetches it from the shelf and preps it in one of a stove's two pans. It cooks by itself, and then needs a cook to plate it and carry it to the pass. Cooks start the oldest table's dishes first.",
     ),
     (
       "Tempers",
-      "Collisions raise them, and so does a tile that's hotter than {worker.bearable_heat}°. A cook who boils over goes to the walk-in, and does no work until they're calm.",
+      "Collisions raise them, and so does a tile hotter than {worker.bearable_heat}°. A cook who boils over goes to the walk-in, and does no work until calm.",
+    ),
+    (
+      "Downtime",
+      "Idle cooks wait at their spot: their first stove, until you move it. One at a time, they take a break in the walk-in if their temper has reached your setting and no dish needs them within {service.break_notice / ticks_per_minute} minutes.",
     ),
     (
       "You",
-      "Place the stations, assign the cooks, and limit how many orders are started at once. Then open, and read the review.",
+      "Place stations, assign cooks, set their spots and breaks, and limit the orders started at once. Then open, and read the review.",
     ),
   ]
 
   var row = 2
   for (heading, text) in sections {
-    frame.put(2, row, heading, paint.warning)
-    width = paint.screen_columns - heading_columns - 2
+    frame.put(1, row, heading, paint.warning)
+    width = paint.screen_columns - heading_columns - 1
     row = paint.paragraph(edit frame, heading_columns, row, width, text, paint.plain) + 1
   }
 

@@ -228,6 +228,12 @@ test "the help says whose dishes are started first, and ends above the key bar" 
   expect screen.lines()[..23].any(line => line.contains("read the review."))
 }
 
+test "the help explains spots and breaks" {
+  var player = Player.new()
+  help = player.press("?").words().list().join(" ")
+  expect help.contains("Idle cooks wait at their spot") and help.contains("they take a break")
+}
+
 test "after a try, the plan shows its collisions and the review's advice" {
   var player = Player.new()
   expect not player.screen().contains("×")
