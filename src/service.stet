@@ -51,6 +51,10 @@ pub type Service {
       if person.task is :dish(_) { @workers[earlier].task != person.task }
     }
   }
+  // No two cooks are on a break at once.
+  claim every index, person in @workers {
+    every earlier in 0..index { not (person.is_on_break and @workers[earlier].is_on_break) }
+  }
   // There are enough slips to explain the wait of every plate that has been served.
   claim every number, order in @rail.tickets {
     if order.status is :served(at) { explains_plates(@slips, number, order, at) }
@@ -134,6 +138,14 @@ pub fn Service.tick(edit self) {
     }
   }
 
+  // A cook begins a break only with no job, and a temper that has reached the player's setting.
+  claim @workers.size == old @workers.size
+  claim every index, before in old @workers {
+    if @workers[index].is_on_break and not before.is_on_break {
+      before.task == :idle and has_reached_setting(before, @setup)
+    }
+  }
+
   @hand_out_jobs()
   @offer_break()
   spec dealt = self
@@ -146,6 +158,7 @@ pub fn Service.tick(edit self) {
     // No two cooks share a dish, so those who are still to go have had none of this tick's work.
     invariant @is_within_a_tick() and @can_advance_jobs(index)
     invariant @leaves_untended(dealt)
+    invariant @has_no_new_break(dealt)
 
     @take_turn(index, edit holdups)
   }

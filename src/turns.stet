@@ -18,6 +18,7 @@ fn Service.take_turn(edit self, index: Size, edit holdups: Map<DishId, Holdup>) 
   proved require @is_within_a_tick() and @can_advance_jobs(index)
   claim @is_within_a_tick() and @can_advance_jobs(index + 1)
   claim @leaves_untended(old self)
+  claim @has_no_new_break(old self)
 
   // A cook who's cooling off changes no dish, and can't go straight to a job.
   claim if (old @workers)[index].is_cooling_off() {
@@ -99,6 +100,7 @@ pub fn Service.lit_stoves(self) -> List<Station> {
 fn Service.wear_down(edit self) {
   proved require @explains_new_plans()
   claim @explains_new_plans()
+  claim @has_no_new_break(old self)
 
   lit = @lit_stoves()
   for index in 0..@workers.size {

@@ -33,6 +33,12 @@ pub type Worker {
   // Who they've just run into. They squeeze past on their next step.
   pub readonly blocked_by: Cook? = none,
 }
+  // A cook who's on a break counts as cooling off.
+  claim if @is_on_break { @task is :storming | :cooling }
+  // A break lasts until the cook is completely calm.
+  claim every pub method {
+    if old @is_on_break and not @is_on_break { @points == 0 }
+  }
   // Once a cook has boiled over, only the walk-in calms them.
   claim every pub method {
     if old @points >= boiling_point and old @task != :cooling { @points >= boiling_point }
