@@ -37,9 +37,10 @@ fn main() {
   wait_for(terminal, edit screen, "Tuesday's review")
 
   // This is about the longest that a night gets: Saturday, one order at a time, and only Ada at
-  // work.
-  terminal.add("n\rsn\rsn\rsn-----2ab3ad4ac5ac".bytes)
+  // work. She waits across the room, and takes every break that she can.
+  terminal.add("n\rsn\rsn\rsn-----2ab3ad4ac5acA\x1b[Btttt".bytes)
   wait_for(terminal, edit screen, "Saturday · 14 tables")
+  wait_for(terminal, edit screen, "break 20%")
   terminal.add("\rs".bytes)
   wait_for(terminal, edit screen, "Saturday's review")
   terminal.add("q".bytes)
