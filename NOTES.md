@@ -1,7 +1,11 @@
 # Notes
 
 ## Open questions about the spec
-None.
+- Should a full stove get the blame ahead of a break? A cook may leave for a break while a dish waits
+  for a pan. If the stove has no other cook at hand, that wait is then put down to the break, with
+  the advice to give fewer, though the dish had no pan either. That's how it's built, since who gets
+  the blame is unchanged. In 3,000 generated Saturdays, it was about half of the ticks blamed on
+  breaks.
 
 ## Rules that must always hold
 1. A table is served only when every dish on its ticket is ready, and gets each dish exactly once.
@@ -36,7 +40,8 @@ None.
   follows the front of their first stove until it's moved, and then stays put until it's reset.
 - An arrow moves a spot to the next floor tile that way, if there is one, even the door, one at the
   pass or another cook's. It does nothing for a cook who has the night off.
-- Spots and break settings last through retries, later nights and nights off.
+- Spots and break settings last through retries, later nights and nights off. On a night off, a spot
+  can still be reset, and breaks can still be set.
 - The kitchen can't be changed during service. You can abandon a night, change the kitchen and run
   the same orders again.
 - A cook can cover any number of stoves, and one who covers none has the night off. A cook who

@@ -2,8 +2,9 @@
 
 A game for the terminal. You organize a cramped restaurant kitchen, and dinner service then runs by
 itself. The chef works backward from each table's slowest dish so that its plates come up together,
-but collisions and hot stoves send cooks to the walk-in to cool off. The night's review traces each
-cold plate to its holdup, and you can rearrange the kitchen and try the same orders again.
+but collisions and hot stoves send cooks to the walk-in to cool off. You choose where each cook
+waits, and when they take a break. The night's review traces each cold plate to its holdup, and you
+can rearrange the kitchen and try the same orders again.
 
     stet build
     tmp/main              # needs a terminal of at least 80 by 24
@@ -12,6 +13,7 @@ cold plate to its holdup, and you can rearrange the kitchen and try the same ord
 | Screen | Keys |
 |-|-|
 | Before service | `1`-`6` or Tab picks a station, the arrows move it, and `r` turns it. `a` `b` `c` `d` put Ada, Bo, Cruz or Dot on it, or take them off. `+` and `-` set how many orders may be started at once. Enter opens. |
+| Before service, for a cook | `A` `B` `C` `D` or Tab picks a cook. The arrows move their waiting spot, which is marked `@`, and `r` resets it. `t` cycles when they take a break: never, or at 80%, 60%, 40% or 20% of boiling over. |
 | Service | Space pauses, `+` and `-` change the speed, `s` skips to the review, and Esc abandons the night. |
 | Review | Up and Down pick a cold plate. `r` goes back to redo the night, and `n` goes on to the next. |
 | Anywhere | `?` shows the rules, and `q` quits. |
@@ -31,6 +33,10 @@ Each of these holds for every kitchen and every set of orders, as long as the ga
   If all of a stove's cooks are, its dishes get no further, except those cooking in their pans.
 - **Tempers.** Any cook's temper rises when they feel a bump, or heat of over 3°. Once they've boiled
   over, only the walk-in calms them.
+- **Breaks.** No two cooks are on a break at once. A cook begins one only with no job, with a temper
+  that has reached your setting, and with no dish to start or plate on their stoves within two
+  minutes, leaving out those that have a cook or can't get a pan. They count as cooling off until
+  they're completely calm.
 - **Jobs.** A cook works only on dishes for the stoves that you gave them. No two cooks have the same
   dish, and nobody works on one that's ready.
 - **Older tables.** When jobs are handed out, say that a dish is left waiting with its start time come
@@ -47,18 +53,22 @@ Each of these holds for every kitchen and every set of orders, as long as the ga
 
 ## What's only tested
 The proofs stop at the game's state. That the keys change it as they should, and that the screens
-show it, is only tested. So are these, the first four after every tick of generated nights:
+show it, is only tested. So are these, the first five after every tick of generated nights:
 
 - That each recorded holdup really happened: a busy cook had another dish, both pans were taken, or
-  heat or collisions sent a cook to the walk-in.
+  heat, collisions or a break sent a cook to the walk-in.
 - That cooks otherwise take up the right dish, begin it at the chef's time and stand where the work
   is, and that a stove never has more than two pans in use.
 - Walking and collisions.
 - Which heat and bumps a cook feels, how much each adds, and when they go to the walk-in and come back.
+- That a cook who qualifies for a break does get one, the highest temper first, and sets off at once.
+- That cooks begin at their waiting spots and go back to them.
+- That with no spot moved and no breaks set, service goes as it did before there were either. Six
+  nights that were recorded then are compared tick by tick.
 - That a night ends at all, in any kitchen that's allowed to open, and that orders come in on time.
 - That each holdup that's listed made that plate wait longer, and by how much.
-- That the review's advice, and the tip before a retry, ask only for a cook that you could add or a
-  limit that you could set, in the kitchen that ran that night.
+- That the review's advice, and the tip before a retry, ask only for a cook that you could add, or a
+  limit or breaks that you could set, in the kitchen that ran that night.
 - How many stars a table takes off, and what each night's guests order.
 
 It's checked at run time that every slip has a holdup, that a cook can reach where they're going, and
