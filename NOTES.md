@@ -1,11 +1,11 @@
 # Notes
 
 ## Open questions about the spec
-- Should a full stove get the blame ahead of a break? A cook may leave for a break while a dish waits
-  for a pan. If the stove has no other cook at hand, that wait is then put down to the break, with
-  the advice to give fewer, though the dish had no pan either. That's how it's built, since who gets
-  the blame is unchanged. In 3,000 generated Saturdays, it was about half of the ticks blamed on
-  breaks.
+- Should `[` be able to take the limit below the number of orders that are already started? The
+  ticket says that it lowers the limit by one, but "3/2 started" would break rule 4, which the ticket
+  doesn't name. So at "3/3 started" it does nothing. This means that the limit can't be lowered while
+  orders are waiting, since a served table's place is filled at once. The other way is to let the
+  started orders finish and start no more, with rule 4 saying only when an order may be started.
 
 ## Rules that must always hold
 1. A table is served only when every dish on its ticket is ready, and gets each dish exactly once.
@@ -21,7 +21,9 @@
 9. No two cooks are ever on a break at once.
 10. A cook begins a break only with no job, and with a temper that has reached the setting that I
     chose.
-11. With no spot moved and no breaks set, service goes just as it did before there were either.
+11. With no spot moved, no breaks set and the limit left as it opened, service goes just as it did
+    before there were spots or breaks.
+12. A break is never blamed for a tick in which the dish had no pan to start in.
 
 ## Other rules
 - A night has 9 tables on Tuesday, rising to 14 on Saturday, seated from six to seven. Then a new week
@@ -33,6 +35,10 @@
 - An order is one table's whole ticket. It counts toward the limit from when the chef starts it until
   it's served.
 - The limit is from 1 to 10, which is the number of pans. Waiting orders are started oldest first.
+- During service, paused or not, the limit can be raised or lowered by one, but not below the number
+  of started orders. If a raise makes room, the oldest waiting order is started and timed right then.
+- A limit that's changed during service lasts for the rest of that try, even if you skip to the
+  review. A retry, an abandoned night and the next night go back to the limit that you opened with.
 - The kitchen can't open until every stove has a cook, and there's a way from the walk-in to the pass,
   to the front of every station and to each working cook's waiting spot. A spot is reported only if
   nothing else is wrong, in order of name. No station can stand at the walk-in's door or the pass.
@@ -42,8 +48,8 @@
   pass or another cook's. It does nothing for a cook who has the night off.
 - Spots and break settings last through retries, later nights and nights off. On a night off, a spot
   can still be reset, and breaks can still be set.
-- The kitchen can't be changed during service. You can abandon a night, change the kitchen and run
-  the same orders again.
+- Apart from the limit, the kitchen can't be changed during service. You can abandon a night, change
+  the kitchen and run the same orders again.
 - A cook can cover any number of stoves, and one who covers none has the night off. A cook who
   doesn't know a stove preps and plates there at half speed, and is only used if nobody who knows it
   is free.
@@ -55,20 +61,21 @@
 - An older table holds nothing in reserve. If its dish isn't due to start, or has no free pan or no
   free cook, a younger table's may start. A cook never drops a job for an older table's dish.
 - When a dish gets no cook, the review blames a full stove first, unless all of that stove's cooks
-  are cooling off. Next it blames a cook who's cooling off: for their break, or else for heat or
-  collisions, whichever did more to send them. If they're all busy, it names the first who knows the
-  stove, or else the first.
+  are cooling off and the first of them by name boiled over. Next it blames the first cook who's
+  cooling off: for their break, or else for heat or collisions, whichever did more to send them. If
+  they're all busy, it names the first who knows the stove, or else the first.
 - A cold plate is blamed only on ticks in which its table slipped while it went on, or sat on the
   pass. If its own holdups used up some of that lead, the latest of those ticks are the ones listed.
 - A cold plate's advice is for its main holdup, and the stove of the dish that slipped. It leaves out
-  another cook if all four cover that stove, and fewer orders at a limit of 1. One table alone can't
-  run a stove out of pans, or of four cooks, so there's always something left to advise.
+  another cook if all four cover that stove, and fewer orders if the limit was never above 1 in that
+  try. One table alone can't run a stove out of pans, or of four cooks, so there's always something
+  left to advise.
 - The advice for a break is fewer breaks. For heat it's a cooler spot, or more breaks unless that
   cook's setting that night was 20%.
 - After a night with a long wait and no cold plate, the review suggests more orders at once, unless
-  the limit was 10.
+  the limit was never below 10 in that try. Here and above, a limit counts even if no tick ran at it.
 - The tip before a retry is the advice that the last finished try gave for the most plates. It goes
-  by that try's kitchen, so it doesn't change as you rearrange.
+  by that try's kitchen and limits, so it doesn't change as you rearrange.
 - The chef plans as if nothing will go wrong, so waiting for a pan or a cook shows up as a slip.
 - A collision costs the walker a tick and annoys both cooks. They then squeeze onto one tile, which
   annoys them for as long as they share it. Idle cooks wait for the way to clear.
