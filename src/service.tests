@@ -651,3 +651,27 @@ test "with no spot moved and no breaks set, service goes as it always has" {
   expect kitchens.map(kitchen => fingerprint(kitchen, Night { seed: 7, day: :saturday }))
     == [31466299, 3200526806, 2949011741, 2713160239, 1124303566, 232837681]
 }
+
+// A checksum of when each plate came up and each table was served, and of every slip. It doesn't
+// tell a break from a full stove, which is left to `check_slips`.
+fn timetable(kitchen: Setup, evening: Night) -> u32 {
+  var service = Service.new(kitchen, evening.orders())
+  service.run_to_close()
+  slips = service.slips.map(slip => if slip.holdup is :on_break(_) {
+    Slip { ..slip, holdup: :no_pan }
+  } else {
+    slip
+  })
+
+  crc.crc32(0, "{service.rail.tickets.map(order => "{order.plates} {order.status}")} {slips}")
+}
+
+// These were recorded before the limit could be changed during service.
+test "with the limit left alone, so does a night with spots and breaks" {
+  nights = List.filled_by(6, seed => timetable(with_habits(scrambled(seed), seed), Night {
+    seed: 7,
+    day: :saturday,
+  }))
+
+  expect nights == [2388873931, 2121086906, 1565179374, 2434795985, 3989293032, 112379235]
+}
