@@ -42,10 +42,14 @@ fn Service.why_neglected(self, food: Dish) -> Holdup {
 
   staff = @workers.filter(other => @setup.covers(other.cook, food.item.stove))
 
-  // If the whole station is in the walk-in, a free pan wouldn't have helped.
+  // If the whole station is in the walk-in, a free pan wouldn't have helped. A full stove still
+  // comes before a break, which a cook may take just because the dish has no pan.
   if @lacks_pan(food) and not staff.all(other => other.is_cooling_off()) { return :no_pan }
   if staff.first_where(other => other.is_cooling_off()) is some(absent) {
-    if absent.is_on_break { return :on_break(absent.cook) }
+    if absent.is_on_break {
+      return if @lacks_pan(food) { :no_pan } else { :on_break(absent.cook) }
+    }
+
     return :cooling_off(absent.cook, absent.grievance)
   }
 

@@ -451,6 +451,9 @@ fn check_slips(before: Service, dealt: Service, after: Service) {
 
         // A full stove gets the blame, unless a free pan wouldn't have helped.
         expect not lacks_pan or staff.all(other => other.is_cooling_off())
+
+        // Even then, it comes before a break.
+        if slip.holdup is :on_break(_) { expect not lacks_pan }
       }
       :collision(cook, other) => {
         expect cook != other and before.setup.covers(cook, food.item.stove)
@@ -469,7 +472,8 @@ fn check_slips(before: Service, dealt: Service, after: Service) {
       }
       :no_pan => {
         expect food.stage() == :unstarted and after.worker_on(slip.id) is none
-        expect lacks_pan and staff.any(other => not other.is_cooling_off())
+        expect lacks_pan
+          and (staff.any(other => not other.is_cooling_off()) or staff[0].is_on_break)
       }
       :unfamiliar(cook) => {
         expect its_cook == cook and food.stage() is :prepping | :plating
@@ -569,6 +573,34 @@ test "when all of a stove's cooks are busy, the one who's named is its first" {
   service = rush(kitchen, [[:chicken], [:chicken], [:ribeye], [:mussels]])
   expect ticks_lost(service, 2, :busy(:ada)) > 0 and ticks_lost(service, 2, :busy(:cruz)) == 0
   expect ticks_lost(service, 3, :busy(:cruz)) > 0 and ticks_lost(service, 3, :busy(:ada)) == 0
+}
+
+type Whereabouts = at_hand | on_break | boiled_over
+
+// Ada and Bo cover the grill, and have this many burgers cooking. Why doesn't another get a cook?
+fn grill_holdup(cooking: Size, ada: Whereabouts, bo: Whereabouts) -> Holdup {
+  var kitchen = Setup.new()
+  kitchen.toggle(:bo, :grill)
+  var service = rush(kitchen, List.filled(cooking, [:burger]))
+  while service.rail.tickets.any(order => order.dishes[0].stage() != :cooking) { service.tick() }
+  for index, whereabouts in [ada, bo] {
+    match whereabouts {
+      :at_hand => {}
+      :on_break => service.workers[index].begin_break()
+      :boiled_over => service.workers[index].storm_off()
+    }
+  }
+
+  service.why_neglected(service.new_dish(:burger))
+}
+
+test grill_holdup {
+  1, :on_break, :boiled_over    => :on_break(:ada)
+  2, :on_break, :boiled_over    => :no_pan
+  2, :on_break, :at_hand        => :no_pan
+  2, :boiled_over, :at_hand     => :no_pan
+  2, :boiled_over, :on_break    => :cooling_off(:ada, :collisions)
+  2, :boiled_over, :boiled_over => :cooling_off(:ada, :collisions)
 }
 
 fn check_night(kitchen: Setup, evening: Night) {

@@ -603,6 +603,34 @@ test "the review traces a cold plate to a break" {
     == "Give Bo a cooler spot, or put another cook on the range."
 }
 
+test "but it blames a full stove ahead of a break" {
+  var player = Player.new(26)
+  expect summary_on(player.press("AtttBtttCtttDttt\rs"))
+    == "3.8 6 of 26 plates cold · 73 collisions · 2 trips to the walk-in · 11 breaks"
+
+  // It's the second of that table's two burgers.
+  _ = player.select("T6's burger")
+  screen = player.press(down)
+  expect screen.contains("T6's burger was up at") and screen.contains("sat for 9m30:")
+  main_holdup = screen.lines()[17].trim()
+  expect main_holdup.starts_with("7m50") and main_holdup.contains("no pan was free at the range")
+  expect screen.lines()[21].trim()
+    == "Start fewer orders at once, so that tables don't compete for pans."
+}
+
+test "so does the rail, during service" {
+  var player = Player.new(26)
+  _ = player.press("AtttBtttCtttDttt\r")
+  loop {
+    player.app.tick()
+    dinner = player.dinner()
+    has_slipped = dinner.slips.any(slip => slip.id.ticket == 5 and slip.at == dinner.now)
+    if has_slipped and dinner.workers[1].is_on_break and dinner.pans(:range).size == 2 { break }
+  }
+
+  expect player.screen().lines().any(line => line.contains(" T6 ") and line.contains("range full"))
+}
+
 test "a cook on a break says so, and never looks furious, even at 80%" {
   var player = Player.new(7)
   _ = player.press("Bt\r")
