@@ -38,9 +38,9 @@ pub type App {
   claim if @phase is :serving(dinner) { identical(dinner.setup, @setup) }
   // The chef's plans are up to date whenever the player can see them.
   claim if @phase is :serving(dinner) { dinner.is_between_ticks() }
-  // No more orders are started at once than the limit that the player set.
+  // No more orders are started at once than the limit that's in force.
   claim if @phase is :serving(dinner) {
-    dinner.rail.tickets.count(order => order.status == :started) <= @setup.limit
+    dinner.rail.tickets.count(order => order.status == :started) <= dinner.rail.limit
   }
 
 pub fn App.new(seed: u64) -> App { App { tonight: Night { seed }, setup: Setup.new() } }
@@ -79,6 +79,11 @@ pub fn App.open(edit self, take orders: List<Order>) {
 
 pub fn App.change_speed(edit self, change: Int) {
   if Speed.all.get(Int(@speed) + change) is some(speed) { @speed = speed }
+}
+
+// This is for the try that's running, so the limit that the player opened with is kept.
+pub fn App.change_limit(edit self, change: Int) {
+  if edit @phase is :serving(dinner) { dinner.change_limit(change) }
 }
 
 pub fn App.tick(edit self) {

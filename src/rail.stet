@@ -5,7 +5,13 @@ import ./ticket { Ticket, is_planned }
 import ./worker { Worker }
 import ./floor
 
-pub type Rail { pub readonly limit: Limit, pub readonly tickets: List<Ticket> = [] }
+pub type Rail {
+  pub readonly limit: Limit,
+  // The least and the most that the limit has been.
+  pub readonly lowest_limit: Limit,
+  pub readonly highest_limit: Limit,
+  pub readonly tickets: List<Ticket> = [],
+}
   claim @tickets.count(each_ticket => each_ticket.is_open()) <= @limit
   // Orders are started oldest first.
   claim every number, order in @tickets {
@@ -14,7 +20,7 @@ pub type Rail { pub readonly limit: Limit, pub readonly tickets: List<Ticket> = 
     }
   }
 
-pub fn Rail.new(limit: Limit) -> Rail { Rail { limit } }
+pub fn Rail.new(limit: Limit) -> Rail { Rail { limit, lowest_limit: limit, highest_limit: limit } }
 
 pub fn Rail.dish(self, id: DishId) -> Dish { @tickets[id.ticket].dishes[id.dish] }
 
@@ -59,6 +65,16 @@ pub fn Rail.unfinished(self) -> List<DishId> {
   }
 
   ids
+}
+
+// Does nothing if the limit would be out of range, or below the number of started orders.
+pub fn Rail.change_limit(edit self, change: Int) {
+  limit = Limit.of(@limit + change) else return
+  if limit < @open_count() { return }
+
+  @limit = limit
+  @lowest_limit = min(@lowest_limit, limit)
+  @highest_limit = max(@highest_limit, limit)
 }
 
 pub fn Rail.add(edit self, now: Int, take dishes: List<Dish>) {

@@ -3,7 +3,7 @@ import ./dish { Item }
 import ./floor { Tile }
 import ./night { ticks_per_minute }
 import ./service { Holdup, Service, Slip }
-import ./setup { Setup }
+import ./setup { Limit, Setup }
 import ./ticket { Ticket }
 
 // A plate that waits on the pass for longer than this is cold.
@@ -109,9 +109,11 @@ fn causes(order: Ticket, slips: [Slip], sat: Int) -> List<Cause> {
   found.sorted_by(cause => -cause.ticks)
 }
 
-// `setup` is the kitchen that ran that night, which the advice has to fit.
+// The advice has to fit `setup`, the kitchen that ran that night, and the limits that it ran at.
 pub data Review {
   setup: Setup,
+  lowest_limit: Limit,
+  highest_limit: Limit,
   visits: List<Visit>,
   trips: Size,
   breaks: Size,
@@ -130,6 +132,8 @@ pub fn Review.new(dinner: Service) -> Review {
   )
   Review {
     setup: dinner.setup,
+    lowest_limit: dinner.rail.lowest_limit,
+    highest_limit: dinner.rail.highest_limit,
     visits,
     trips: dinner.trips.size,
     breaks: dinner.breaks.size,

@@ -16,7 +16,15 @@ fn stars_for(wait: Int, cold_count: Size) -> Int { visit_of(wait, cold_count).st
 
 fn rating_for(waits: [Int]) -> Int {
   visits = waits.map(wait => visit_of(wait, 0))
-  Review { setup: Setup.new(), visits, trips: 0, breaks: 0, collisions: [] }.rating()
+  Review {
+    setup: Setup.new(),
+    lowest_limit: 5,
+    highest_limit: 5,
+    visits,
+    trips: 0,
+    breaks: 0,
+    collisions: [],
+  }.rating()
 }
 
 expect not is_cold(18) and is_cold(19)

@@ -3,7 +3,7 @@ import extra/tui { Frame, Run, Style }
 import ./night { clock_text, span_text }
 import ./paint { faint, strong }
 import ./review { ColdPlate, Review }
-import ./setup { Setup }
+import ./setup { max_limit }
 import ./wording
 
 const tables_row = 4
@@ -21,12 +21,12 @@ pub fn draw(edit frame: Frame, report: Review, selected: Size, previous: Int?) {
   if plates.is_empty() {
     frame.put(1, list_row, "Not one cold plate. Everything was hot at once.", paint.good)
     if report.visits.any(visit => visit.wait > review.patience) {
-      tip = if report.setup.can_change_limit(1) { " Try starting more orders at once." } else { "" }
+      tip = if report.lowest_limit < max_limit { " Try starting more orders at once." } else { "" }
       frame.put(1, list_row + 1, "But some tables waited too long.{tip}", paint.warning)
     }
   } else {
     draw_list(edit frame, plates, selected)
-    draw_trace(edit frame, plates[selected], report.setup)
+    draw_trace(edit frame, plates[selected], report)
   }
 
   paint.key_bar(edit frame, [
@@ -111,7 +111,7 @@ fn draw_list(edit frame: Frame, plates: [ColdPlate], selected: Size) {
   }
 }
 
-fn draw_trace(edit frame: Frame, plate: ColdPlate, kitchen: Setup) {
+fn draw_trace(edit frame: Frame, plate: ColdPlate, report: Review) {
   story = "T{plate.ticket + 1}'s {plate.item.name} was up at {clock_text(plate.ready_at)}, and sat for {span_text(plate.sat)}:"
   frame.put(1, trace_row, story, paint.cold)
 
@@ -139,7 +139,12 @@ fn draw_trace(edit frame: Frame, plate: ColdPlate, kitchen: Setup) {
   frame.put(
     1,
     trace_row + trace_rows + 1,
-    wording.advice(plate.causes[0].holdup, plate.causes[0].item, kitchen),
+    wording.advice(
+      plate.causes[0].holdup,
+      plate.causes[0].item,
+      report.setup,
+      report.highest_limit,
+    ),
     paint.warning,
   )
 }

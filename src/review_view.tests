@@ -28,7 +28,15 @@ fn rough_night() -> Review {
     Visit { wait: 175, plates: 4, cold_plates: [] },
   ]
 
-  Review { setup: Setup.new(), visits, trips: 1, breaks: 0, collisions: [] }
+  Review {
+    setup: setup.Setup.new(),
+    lowest_limit: 5,
+    highest_limit: 5,
+    visits,
+    trips: 1,
+    breaks: 0,
+    collisions: [],
+  }
 }
 
 test "the summary has the rating, and each table's stars and wait" {
@@ -58,8 +66,19 @@ test "the times in a plate's trace add up to its wait, even if its holdups don't
 test "a night with no cold plate is flawless only if nobody waited too long" {
   wait = each(150, 151)
   visits = [Visit { wait, plates: 2, cold_plates: [] }]
-  lines =
-    lines_of(Review { setup: Setup.new(), visits, trips: 0, breaks: 0, collisions: [] }, 0, none)
+  lines = lines_of(
+    Review {
+      setup: setup.Setup.new(),
+      lowest_limit: 5,
+      highest_limit: 5,
+      visits,
+      trips: 0,
+      breaks: 0,
+      collisions: [],
+    },
+    0,
+    none,
+  )
   expect lines[9] == "Not one cold plate. Everything was hot at once."
   expect lines[1].contains("5.0  A flawless service.") == (wait == 150)
   expect lines[10].contains("some tables waited too long") == (wait == 151)

@@ -1,5 +1,5 @@
-// One night's service, a tick at a time. It uses no ports and no chance, so the same kitchen and
-// the same orders always give the same night.
+// One night's service, a tick at a time. It uses no ports and no chance, so the same kitchen,
+// orders and changes to the limit always give the same night.
 part breaks, dispatch, holdups, turns, waits
 
 import ./crew { Cook }
@@ -17,6 +17,7 @@ import ./worker { Grievance, Worker }
 pub data Trip { at: Int, cook: Cook, grievance: Grievance }
 
 pub type Service {
+  // The kitchen as it opened. The limit that's in force is the rail's.
   pub readonly setup: Setup,
   routes: Routes,
   pub readonly orders: List<Order>,
@@ -29,7 +30,6 @@ pub type Service {
   // Where each collision happened.
   pub readonly collisions: List<Tile> = [],
 }
-  claim @rail.limit == @setup.limit
   // Each ticket holds just what its table ordered.
   claim @rail.tickets.size <= @orders.size
   claim every number, order in @rail.tickets {
@@ -76,6 +76,7 @@ pub fn Service.new(take setup: Setup, take orders: List<Order>) -> Service {
   }
 
   claim if succeeds { result.is_between_ticks() }
+  claim if succeeds { result.rail.limit == result.setup.limit }
 
   if setup.problem() is some(problem) { fail problem }
 
@@ -110,9 +111,7 @@ pub spec fn Service.is_between_ticks(self) -> Bool {
   (every order in @rail.tickets {
     if order.is_open() { is_planned(order, @now) and order.due > @now }
   })
-    and if @rail.tickets.any(order => order.status == :queued) {
-      @rail.open_count() == @setup.limit
-    }
+    and if @rail.tickets.any(order => order.status == :queued) { @rail.open_count() == @rail.limit }
 }
 
 // Every cook who covers the dish's stove is in the walk-in, or on the way there.
@@ -128,6 +127,7 @@ pub fn Service.tick(edit self) {
   // Whatever slipped in this tick, the chef has already revised the plan for it.
   claim @is_between_ticks()
   claim identical(@setup, old @setup) and @orders == old @orders
+  claim @rail.limit == old @rail.limit
 
   // A dish whose cooks are all cooling off gets no further, unless it's cooking in its pan.
   claim every id: DishId {
@@ -172,8 +172,19 @@ pub fn Service.run_to_close(edit self) {
   proved require @is_between_ticks()
   claim @is_between_ticks()
   claim identical(@setup, old @setup) and @orders == old @orders
+  claim @rail.limit == old @rail.limit
 
   while not @is_over() { @tick() }
+}
+
+// If that makes room for a waiting order, the chef starts it without waiting for the next tick.
+pub fn Service.change_limit(edit self, change: Int) {
+  proved require @is_between_ticks()
+  claim @is_between_ticks()
+  claim identical(@setup, old @setup) and @orders == old @orders
+
+  @rail.change_limit(change)
+  @call_orders()
 }
 
 fn Service.simmer_pans(edit self) {

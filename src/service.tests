@@ -1,4 +1,5 @@
 import crc
+import random
 import ./kitchens { Change, alone, changed_setup, rush, scrambled, with_habits }
 import ./night { Night }
 import ./floor
@@ -226,7 +227,7 @@ test "a cook who has boiled over doesn't hold up a break" {
 
 // Compares two ticks by what a player could see.
 fn check_tick(before: Service, after: Service) {
-  expect after.rail.open_count() <= after.setup.limit
+  expect after.rail.open_count() <= after.rail.limit == before.rail.limit
   for stove in stoves {
     expect after.pans(stove).size == after.pans_taken(stove) <= pans_per_stove
   }
@@ -603,9 +604,37 @@ test grill_holdup {
   2, :boiled_over, :boiled_over => :cooling_off(:ada, :collisions)
 }
 
-fn check_night(kitchen: Setup, evening: Night) {
+// The limit moves if it can, and nothing else changes but the order that a raise makes room for.
+fn check_limit_change(edit service: Service, change: Int) {
+  before = copy service
+  service.change_limit(change)
+  wanted = before.rail.limit + change
+  started = before.rail.tickets.count(order => order.status == :started)
+  is_allowed = 1 <= wanted <= 10 and started <= wanted
+  expect service.rail.limit == if is_allowed { wanted } else { before.rail.limit }
+  expect service.now == before.now and service.workers == before.workers
+  expect service.slips == before.slips
+
+  oldest = before.rail.tickets.find_where(order => order.status == :queued)
+  for number, order in service.rail.tickets {
+    if is_allowed and number == oldest {
+      expect order.status == :started and order.dishes.map(food => food.start).min() == service.now
+      expect order.dishes.all(food => food.start + food.total() == order.due)
+    } else {
+      expect order == before.rail.tickets[number]
+    }
+  }
+}
+
+// Each of `limit_changes` is a time, and a step up or down.
+fn check_night(kitchen: Setup, evening: Night, limit_changes: [(Int, Int)] = []) {
   var service = Service.new(kitchen, evening.orders())
+  expect service.rail.limit == kitchen.limit
   while not service.is_over() {
+    for (at, change) in limit_changes {
+      if at == service.now { check_limit_change(edit service, change) }
+    }
+
     before = service
     dealt = with_jobs(before)
     ready = with_break(dealt)
@@ -649,6 +678,18 @@ test "so it does whatever habits the cooks are given" {
   seed = each(0..20)
   check_night(with_habits(scrambled(seed), seed), Night { seed: u64(seed), day: :saturday })
   check_night(with_habits(Setup.new(), seed), Night { seed: u64(seed) })
+}
+
+test "so it does however the limit is changed along the way" {
+  set_time_limit(120s)
+  seed = each(0..20)
+  var rng = random.new(u64(seed))
+  changes = List.filled_by(60, _ => (Int(rng.below(500)), if rng.chance(0.5) { 1 } else { -1 }))
+  check_night(
+    with_habits(scrambled(seed), seed),
+    Night { seed: u64(seed), day: :saturday },
+    changes,
+  )
 }
 
 test "so it does when everyone waits on one tile" {

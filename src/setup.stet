@@ -5,7 +5,8 @@ import ./routes { Routes }
 import ./station { Station, stoves }
 
 // The stoves hold ten pans between them, so an eleventh order could never be cooking.
-pub type Limit = Int where 1 <= it <= 10
+pub const max_limit = 10
+pub type Limit = Int where 1 <= it <= max_limit
 
 // A cook may take a break once their temper is `percent` of the way to boiling over.
 pub table BreakSetting | percent: Size? {
@@ -54,8 +55,6 @@ pub fn Setup.toggle(edit self, cook: Cook, station: Station) {
     @roster.add((cook, station))
   }
 }
-
-pub fn Setup.can_change_limit(self, change: Int) -> Bool { Limit.of(@limit + change) is not none }
 
 pub fn Setup.change_limit(edit self, change: Int) {
   if Limit.of(@limit + change) is some(limit) { @limit = limit }

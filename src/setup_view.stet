@@ -139,7 +139,8 @@ fn suggestion(last_try: Review?) -> Text {
   report = last_try
     else return "Get each table's plates up together, so that none goes cold. Press Enter to see how this kitchen copes, or ? for the rules."
   tips = report.cold_plates()
-    .map(plate => wording.advice(plate.causes[0].holdup, plate.causes[0].item, report.setup))
+    .map(plate => plate.causes[0])
+    .map(cause => wording.advice(cause.holdup, cause.item, report.setup, report.highest_limit))
   commonest = tips.max_by(tip => tips.count(other => other == tip))
     else return "Nothing went cold on your last try."
   "From the review: {commonest}"

@@ -108,6 +108,8 @@ fn handle_service(edit app: App) {
   if is_typed(' ') { app.is_paused = not app.is_paused }
   if is_typed('+') or is_typed('=') { app.change_speed(1) }
   if is_typed('-') { app.change_speed(-1) }
+  if is_typed(']') { app.change_limit(1) }
+  if is_typed('[') { app.change_limit(-1) }
   if is_typed('s') { app.skip_to_review() }
   if ui.is_pressed(:escape) { app.reorganize() }
 }

@@ -375,11 +375,12 @@ test "the tip before a retry goes by the kitchen of the last try" {
   expect tip_on(player.press(escape)) == "From the review: Clear Ada's aisle."
 }
 
-// Whatever a screen asks for is something that the player could do in this kitchen.
-fn check_can_follow(screen: Str, kitchen: Setup) {
+// Whatever a screen asks for is something that the player could do in this kitchen, which ran at
+// these limits.
+fn check_can_follow(screen: Str, kitchen: Setup, limits: [Limit]) {
   text = screen.lower_ascii()
-  if text.contains("fewer orders") { expect kitchen.limit > 1 }
-  if text.contains("more orders") { expect kitchen.limit < 10 }
+  if text.contains("fewer orders") { expect limits.any(limit => limit > 1) }
+  if text.contains("more orders") { expect limits.any(limit => limit < 10) }
   for stove in stoves {
     cooks = Cook.all.count(cook => kitchen.covers(cook, stove))
     if text.contains("cook on the {stove.name}") { expect cooks < 4 }
@@ -388,12 +389,21 @@ fn check_can_follow(screen: Str, kitchen: Setup) {
 }
 
 // Runs a night, and reads all of its advice. None is impossible, and no remedy is left out.
-fn Player.check_advice(edit self) {
+// `keys` are typed during service, five minutes apart.
+fn Player.check_advice(edit self, keys: Str = "") {
   kitchen = copy @app.setup
-  var screen = @press("\rs"), tips = List<Text>()
-  check_can_follow(screen, kitchen)
+  var limits: List<Limit> = [kitchen.limit]
+  _ = @press("\r")
+  for key in keys.chars {
+    for _ in 0..30 { @app.tick() }
+    _ = @press("{key}")
+    limits.push(@dinner().rail.limit)
+  }
+
+  var screen = @press("s"), tips = List<Text>()
+  check_can_follow(screen, kitchen, limits)
   for plate in copy @report().cold_plates() {
-    check_can_follow(screen, kitchen)
+    check_can_follow(screen, kitchen, limits)
     tip = Text(screen.lines()[21].trim())
     (holdup, stove) = (plate.causes[0].holdup, plate.causes[0].item.stove)
     has_spare_cook = Cook.all.any(cook => not kitchen.covers(cook, stove))
@@ -403,7 +413,8 @@ fn Player.check_advice(edit self) {
       == (holdup is :cooling_off(cook, :heat) and kitchen.break_setting(cook) != :at_20)
     expect tip.contains("fewer breaks") == (holdup is :on_break(_))
     if holdup is :on_break(cook) { expect kitchen.break_setting(cook) != :no_breaks }
-    expect tip.contains("fewer orders") == (holdup is :busy(_) | :no_pan and kitchen.limit > 1)
+    expect tip.contains("fewer orders")
+      == (holdup is :busy(_) | :no_pan and limits.any(limit => limit > 1))
     tips.push("From the review: {tip}")
     screen = @press(down)
   }
@@ -456,6 +467,14 @@ test "so it can with every break setting" {
   }
 
   player.check_advice()
+}
+
+test "so it can when the limit is changed during service" {
+  set_time_limit(120s)
+  staff: Staff = each(1, 15)
+  var player = Player.with_kitchen([staff; 5], each(1, 2, 10), 3)
+  while player.app.tonight.day != :saturday { player.app.next_night() }
+  player.check_advice(each("]]]]]]]]]", "[[[[[[[[[", "][][[]"))
 }
 
 test "slow service calls for more orders just when the limit can be raised" {
@@ -651,4 +670,98 @@ test "a cook on a break says so, and never looks furious, even at 80%" {
 
     player.app.tick()
   }
+}
+
+// Watches service until the clock first shows this time, and pauses it there.
+fn Player.pause_at(edit self, time: Str) -> Text {
+  while not @screen().lines()[0].contains(time) { @app.tick() }
+  @press(" ")
+}
+
+// The heading over the orders.
+fn orders_on(screen: Str) -> Text {
+  (_, rest) = screen.lines()[1].cut_text("ORDERS")
+  "ORDERS{(rest else panic("service isn't shown")).trim_end()}"
+}
+
+test "] starts the oldest waiting order right then, and a retry goes back to the opening limit" {
+  var player = Player.new(7)
+  _ = player.press("----\r")
+  expect orders_on(player.pause_at("6:30")) == "ORDERS 1/1 started, 2 waiting"
+  second = player.press("]")
+  expect orders_on(second) == "ORDERS 2/2 started, 1 waiting"
+  expect second.contains("T4  due") and not second.contains("T5  due")
+  third = player.press("]")
+  expect orders_on(third) == "ORDERS 3/3 started" and third.contains("T5  due")
+  expect third.contains("PAUSED") and player.dinner().now == 180
+
+  screen = player.press("s")
+  expect summary_on(screen) == "3.0 10 of 30 plates cold · 82 collisions · 11 trips to the walk-in"
+  expect waits_on(screen) == "13m 14m 21m 25m 32m 20m 13m 25m 29m"
+  expect player.press("r").contains("- 1 +")
+  expect orders_on(player.press("\r")) == "ORDERS 1/1 started"
+}
+
+test "[ lowers the limit for the rest of the night, but not for the next" {
+  var player = Player.new(7)
+  _ = player.press("\r")
+  expect orders_on(player.pause_at("6:45")) == "ORDERS 1/5 started"
+  expect orders_on(player.press("[[[")) == "ORDERS 1/2 started"
+  expect summary_on(player.press("s"))
+    == "3.2 9 of 30 plates cold · 70 collisions · 10 trips to the walk-in"
+  wednesday = player.press("n")
+  expect wednesday.contains("Wednesday") and wednesday.contains("- 5 +")
+}
+
+test "the limit can't go below the orders that are started, until one is served" {
+  var player = Player.new()
+  player.rush([[:mussels], [:ribeye], [:chicken]])
+  expect orders_on(player.press("[[[[")) == "ORDERS 3/3 started"
+  while player.dinner().served_count() == 0 { player.app.tick() }
+  expect orders_on(player.screen()) == "ORDERS 2/3 started"
+  expect orders_on(player.press("[[")) == "ORDERS 2/2 started"
+}
+
+test "[ and ] work only on the service screen, and an abandoned night forgets them" {
+  var player = Player.new(7)
+  expect player.press("]][").contains("- 5 +")
+  expect orders_on(player.press("\r ?]?")) == "ORDERS 1/5 started"
+  expect orders_on(player.press("?[?")) == "ORDERS 1/5 started"
+  expect orders_on(player.press("]".repeat(7))) == "ORDERS 1/10 started"
+  expect player.app.speed == :normal and player.press(escape).contains("- 5 +")
+
+  screen = player.press("\rs")
+  expect player.press("]][") == screen and player.press("r").contains("- 5 +")
+}
+
+test "a limit that's raised as the doors open gives the same night, and the same advice" {
+  var raised = Player.new(7), opened = Player.new(7)
+  screen = raised.press("----\r ]]]]s")
+  expect screen == opened.press("\rs") and raised.report().visits == opened.report().visits
+  expect summary_on(screen) == "2.5 12 of 30 plates cold · 69 collisions · 10 trips to the walk-in"
+  expect raised.advice_for("T3's risotto")
+    == "Put another cook on the oven, or start fewer orders at once."
+}
+
+test "a night that opened at 10 and was lowered calls for more orders" {
+  var player = Player.new(11)
+  expect orders_on(player.press("2d3a5b+++++\r {"[".repeat(9)}")) == "ORDERS 1/1 started"
+  screen = player.press("s")
+  expect summary_on(screen) == "3.1 0 of 22 plates cold · 46 collisions · 5 trips to the walk-in"
+  expect screen.contains("But some tables waited too long. Try starting more orders at once.")
+}
+
+test "a limit counts toward the advice even if it's changed straight back" {
+  var low = Player.new(7), high = Player.new()
+  _ = low.press("----\r][s")
+  expect low.advice_for("T9's schnitzel")
+    == "Put another cook on the pots, or start fewer orders at once."
+
+  // The next try starts afresh.
+  _ = low.press("r\r[s")
+  expect low.advice_for("T9's schnitzel") == "Put another cook on the pots."
+
+  _ = high.press("+++++")
+  high.rush(List.filled(6, [:chicken]))
+  expect high.press("[]s").contains("Try starting more orders at once.")
 }

@@ -1,7 +1,7 @@
 // How a holdup is put to the player.
 import ./dish { Item }
 import ./service { Holdup }
-import ./setup { Setup }
+import ./setup { Limit, Setup }
 
 pub fn brief(holdup: Holdup, item: Item) -> Text {
   match holdup {
@@ -30,10 +30,11 @@ pub fn full(holdup: Holdup, item: Item) -> Text {
 }
 
 // Asks only for what the player could change in `kitchen`, where the holdup happened.
-pub fn advice(holdup: Holdup, item: Item, kitchen: Setup) -> Text {
+// `highest_limit` is the most that the limit was in that try.
+pub fn advice(holdup: Holdup, item: Item, kitchen: Setup, highest_limit: Limit) -> Text {
   stove = item.stove.name
   can_add_cook = kitchen.can_add_cook(item.stove)
-  can_start_fewer = kitchen.can_change_limit(-1)
+  can_start_fewer = highest_limit > 1
   or_add_cook = if can_add_cook { ", or put another cook on the {stove}" } else { "" }
   match holdup {
     :cooling_off(cook, :heat) if kitchen.break_setting(cook) == :at_20 =>

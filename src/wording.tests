@@ -28,22 +28,22 @@ test brief {
 
 test "the advice is about what went wrong" {
   kitchen = Setup.new()
-  expect advice(:cooling_off(:bo, :heat), :gratin, kitchen).starts_with("Give Bo a cooler spot")
-  expect advice(:cooling_off(:bo, :collisions), :gratin, kitchen).starts_with("Clear Bo's aisle")
-  expect advice(:collision(:ada, :dot), :gratin, kitchen)
+  expect advice(:cooling_off(:bo, :heat), :gratin, kitchen, 5).starts_with("Give Bo a cooler spot")
+  expect advice(:cooling_off(:bo, :collisions), :gratin, kitchen, 5).starts_with("Clear Bo's aisle")
+  expect advice(:collision(:ada, :dot), :gratin, kitchen, 5)
     .starts_with("Move the spot where Dot stands")
-  expect advice(:busy(:cruz), :gratin, kitchen).starts_with("Put another cook on the oven")
-  expect advice(:no_pan, :gratin, kitchen).starts_with("Start fewer orders")
-  expect advice(:unfamiliar(:bo), :gratin, kitchen)
+  expect advice(:busy(:cruz), :gratin, kitchen, 5).starts_with("Put another cook on the oven")
+  expect advice(:no_pan, :gratin, kitchen, 5).starts_with("Start fewer orders")
+  expect advice(:unfamiliar(:bo), :gratin, kitchen, 5)
     .starts_with("Leave the oven to a cook who knows it")
-  expect advice(:walking(:dot), :gratin, kitchen).starts_with("Bring Dot's stations closer")
+  expect advice(:walking(:dot), :gratin, kitchen, 5).starts_with("Bring Dot's stations closer")
 }
 
 // The advice for a gratin that slipped, in a kitchen with this many cooks on the oven.
 fn oven_advice(holdup: Holdup, cooks: Size, limit: Limit) -> Text {
   var kitchen = Setup { ..Setup.new(), limit }
   for cook in Cook.all[..cooks - 1] { kitchen.toggle(cook, :oven) }
-  advice(holdup, :gratin, kitchen)
+  advice(holdup, :gratin, kitchen, limit)
 }
 
 test oven_advice {
@@ -68,7 +68,7 @@ test "with one table at a time, there's advice for every slip, even if no cook c
   var dinner = service.Service.new(kitchen, Night { seed: u64(seed), day: :saturday }.orders())
   dinner.run_to_close()
   for slip in dinner.slips {
-    tip = advice(slip.holdup, dinner.rail.dish(slip.id).item, kitchen)
+    tip = advice(slip.holdup, dinner.rail.dish(slip.id).item, kitchen, dinner.rail.highest_limit)
     expect not tip.contains("fewer orders") and not tip.contains("another cook")
   }
 }
