@@ -32,11 +32,11 @@ pub fn draw(edit frame: Frame) {
     ),
     (
       "You",
-      "Place stations, assign cooks, set their spots and breaks, and limit the orders started at once. Then open, and read the review.",
+      "Place stations, assign cooks, set their spots and breaks, and limit the orders started at once. During service, [ and ] lower and raise that limit, never below the orders started. Then read the review.",
     ),
   ]
 
-  var row = 2
+  var row = 1
   for (heading, text) in sections {
     frame.put(1, row, heading, paint.warning)
     width = paint.screen_columns - heading_columns - 1

@@ -22,7 +22,8 @@ pub fn draw(edit frame: Frame, dinner: Service) {
   paint.key_bar(edit frame, [
     ("Space", "pause"),
     ("+-", "speed"),
-    ("s", "skip to the review"),
+    ("[]", "limit"),
+    ("s", "skip to end"),
     ("Esc", "reorganize"),
     ("?", "help"),
     ("q", "quit"),

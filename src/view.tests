@@ -234,6 +234,14 @@ test "the help explains spots and breaks" {
   expect help.contains("Idle cooks wait at their spot") and help.contains("they take a break")
 }
 
+test "the help and the keys for service show [ and ]" {
+  var player = Player.new()
+  expect player.press("\r").lines()[23].trim()
+    == "Space pause  +- speed  [] limit  s skip to end  Esc reorganize  ? help  q quit"
+  help = player.press("?").words().list().join(" ")
+  expect help.contains("During service, [ and ] lower and raise that limit, never below")
+}
+
 test "after a try, the plan shows its collisions and the review's advice" {
   var player = Player.new()
   expect not player.screen().contains("×")

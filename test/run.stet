@@ -33,6 +33,10 @@ fn main() {
   // The first minute has to pass on the real clock.
   terminal.add("\r".bytes)
   wait_for(terminal, edit screen, "Tuesday 6:01")
+  terminal.add("]]".bytes)
+  wait_for(terminal, edit screen, "/8 started")
+  terminal.add("[".bytes)
+  wait_for(terminal, edit screen, "/7 started")
   terminal.add("s".bytes)
   wait_for(terminal, edit screen, "Tuesday's review")
 
