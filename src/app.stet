@@ -81,8 +81,10 @@ pub fn App.change_speed(edit self, change: Int) {
   if Speed.all.get(Int(@speed) + change) is some(speed) { @speed = speed }
 }
 
-// This is for the try that's running, so the limit that the player opened with is kept.
 pub fn App.change_limit(edit self, change: Int) {
+  // This is for the try that's running, so the limit that the player opened with is kept.
+  claim identical(@setup, old @setup)
+
   if edit @phase is :serving(dinner) { dinner.change_limit(change) }
 }
 

@@ -40,6 +40,9 @@ fn Service.why_neglected(self, food: Dish) -> Holdup {
     :collision(_, _) | :unfamiliar(_) | :walking(_) => false
   }
 
+  // A break is never blamed for a dish that has no pan to start in.
+  claim if result is :on_break(_) and food.done == 0 { @has_free_pan(food.item.stove) }
+
   staff = @workers.filter(other => @setup.covers(other.cook, food.item.stove))
 
   // If the whole station is in the walk-in, a free pan wouldn't have helped. A full stove still

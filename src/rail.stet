@@ -13,6 +13,7 @@ pub type Rail {
   pub readonly tickets: List<Ticket> = [],
 }
   claim @tickets.count(each_ticket => each_ticket.is_open()) <= @limit
+  claim @lowest_limit <= @limit <= @highest_limit
   // Orders are started oldest first.
   claim every number, order in @tickets {
     every later in number..@tickets.size {
@@ -30,6 +31,12 @@ pub spec fn Rail.needs(self, id: DishId) -> Bool {
     and id.dish < @tickets[id.ticket].dishes.size
     and @tickets[id.ticket].is_open()
     and @dish(id).stage() != :ready
+}
+
+pub spec fn Rail.has_limits_of(self, other: Rail) -> Bool {
+  @limit == other.limit
+    and @lowest_limit == other.lowest_limit
+    and @highest_limit == other.highest_limit
 }
 
 pub fn Rail.open_count(self) -> Size { @tickets.count(each_ticket => each_ticket.is_open()) }

@@ -123,6 +123,8 @@ pub data Review {
 pub fn Review.new(dinner: Service) -> Review {
   require dinner.is_over()
   claim identical(result.setup, dinner.setup)
+  claim result.lowest_limit == dinner.rail.lowest_limit
+  claim result.highest_limit == dinner.rail.highest_limit
   claim result.visits.size == dinner.orders.size
   claim every number, served in result.visits { visit(dinner, number) == served }
 

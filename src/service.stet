@@ -76,7 +76,9 @@ pub fn Service.new(take setup: Setup, take orders: List<Order>) -> Service {
   }
 
   claim if succeeds { result.is_between_ticks() }
-  claim if succeeds { result.rail.limit == result.setup.limit }
+  claim if succeeds {
+    result.rail.lowest_limit == result.rail.limit == result.rail.highest_limit == result.setup.limit
+  }
 
   if setup.problem() is some(problem) { fail problem }
 
@@ -127,7 +129,7 @@ pub fn Service.tick(edit self) {
   // Whatever slipped in this tick, the chef has already revised the plan for it.
   claim @is_between_ticks()
   claim identical(@setup, old @setup) and @orders == old @orders
-  claim @rail.limit == old @rail.limit
+  claim @rail.has_limits_of(old @rail)
 
   // A dish whose cooks are all cooling off gets no further, unless it's cooking in its pan.
   claim every id: DishId {
@@ -172,7 +174,7 @@ pub fn Service.run_to_close(edit self) {
   proved require @is_between_ticks()
   claim @is_between_ticks()
   claim identical(@setup, old @setup) and @orders == old @orders
-  claim @rail.limit == old @rail.limit
+  claim @rail.has_limits_of(old @rail)
 
   while not @is_over() { @tick() }
 }
@@ -182,6 +184,22 @@ pub fn Service.change_limit(edit self, change: Int) {
   proved require @is_between_ticks()
   claim @is_between_ticks()
   claim identical(@setup, old @setup) and @orders == old @orders
+
+  // The limit moves just when it would stay within 1 to 10, and cover every started order.
+  spec wanted = (old @rail).limit + change
+  spec is_allowed =
+    1 <= wanted <= 10 and (old @rail).tickets.count(order => order.status == :started) <= wanted
+  claim @rail.limit == if is_allowed { wanted } else { old @rail.limit }
+  claim @rail.lowest_limit == min(old @rail.lowest_limit, @rail.limit)
+  claim @rail.highest_limit == max(old @rail.highest_limit, @rail.limit)
+
+  // No time passes, no cook is disturbed, and no started order is put back or loses any work.
+  claim @now == old @now and @workers == old @workers
+  claim every id: DishId {
+    if old @rail.needs(id) {
+      @rail.needs(id) and @rail.dish(id).done == old @rail.dish(id).done
+    }
+  }
 
   @rail.change_limit(change)
   @call_orders()
