@@ -47,6 +47,12 @@ fn main() {
   wait_for(terminal, edit screen, "break 20%")
   terminal.add("\rs".bytes)
   wait_for(terminal, edit screen, "Saturday's review")
+
+  // Try it again, with the limit raised as far as it goes.
+  terminal.add("r\r]]]]]]]]]]".bytes)
+  wait_for(terminal, edit screen, "/10 started")
+  terminal.add("s".bytes)
+  wait_for(terminal, edit screen, "Last try")
   terminal.add("q".bytes)
 
   // Read to the end, since it can't end while the terminal's buffer is full.
