@@ -14,7 +14,7 @@ can rearrange the kitchen and try the same orders again.
 |-|-|
 | Before service | `1`-`6` or Tab picks a station, the arrows move it, and `r` turns it. `a` `b` `c` `d` put Ada, Bo, Cruz or Dot on it, or take them off. `+` and `-` set how many orders may be started at once. Enter opens. |
 | Before service, for a cook | `A` `B` `C` `D` or Tab picks a cook. The arrows move their waiting spot, which is marked `@`, and `r` resets it. `t` cycles when they take a break: never, or at 80%, 60%, 40% or 20% of boiling over. |
-| Service | Space pauses, `+` and `-` change the speed, `s` skips to the review, and Esc abandons the night. |
+| Service | Space pauses, `+` and `-` change the speed, `[` and `]` lower and raise the limit for this try, but not below the orders already started, `s` skips to the review, and Esc abandons the night. |
 | Review | Up and Down pick a cold plate. `r` goes back to redo the night, and `n` goes on to the next. |
 | Anywhere | `?` shows the rules, and `q` quits. |
 
@@ -36,15 +36,20 @@ Each of these holds for every kitchen and every set of orders, as long as the ga
 - **Breaks.** No two cooks are on a break at once. A cook begins one only with no job, with a temper
   that has reached your setting, and with no dish to start or plate on their stoves within two
   minutes, leaving out those that have a cook or can't get a pan. They count as cooling off until
-  they're completely calm.
+  they're completely calm. When an unstarted dish gets no cook, the reason found is a break only if
+  a pan was free. That this reason is the one recorded is only tested.
 - **Jobs.** A cook works only on dishes for the stoves that you gave them. No two cooks have the same
   dish, and nobody works on one that's ready.
 - **Older tables.** When jobs are handed out, say that a dish is left waiting with its start time come
   and a pan free. Then no free cook who covers its stove is sent to start a younger table's dish, or
   is left idle.
-- **The limit.** Service runs in the kitchen that you organized, and no more orders are started at
-  once than its limit. An order that has come in waits only if the limit has been reached, and the
-  oldest is started first.
+- **The limit.** Service runs in the kitchen that you organized, and opens at its limit. No more
+  orders are started at once than the limit that's in force. An order that has come in waits only if
+  that has been reached, even just after a raise, and the oldest is started first.
+- **Changing the limit.** During service, a change takes effect just when it leaves the limit from 1
+  to 10, and no lower than the orders already started. It takes no time, undoes no work, and leaves
+  the limit that you opened with alone. No tick changes the limit. The lowest and highest that it has
+  been in that try are kept for the review.
 - **Cold plates.** The review lists just the plates that waited for over three minutes. There are
   always enough recorded slips to cover a plate's wait, and its holdups add up to exactly that wait.
   Each holdup that's listed was recorded for that table.
@@ -63,13 +68,14 @@ show it, is only tested. So are these, the first five after every tick of genera
 - Which heat and bumps a cook feels, how much each adds, and when they go to the walk-in and come back.
 - That a cook who qualifies for a break does get one, the highest temper first, and sets off at once.
 - That cooks begin at their waiting spots and go back to them.
-- That with no spot moved and no breaks set, service goes as it did before there were either. Six
-  nights that were recorded then are compared tick by tick.
+- That with no spot moved, no breaks set and the limit left alone, service goes as it did before you
+  could change those. Six nights that were recorded then are compared tick by tick. Six more, with
+  spots and breaks, check that plates and tables keep their times if the limit is left alone.
 - That a night ends at all, in any kitchen that's allowed to open, and that orders come in on time.
 - That each holdup that's listed made that plate wait longer, and by how much.
 - That the review's advice, and the tip before a retry, ask only for a cook that you could add, or a
-  limit or breaks that you could set, in the kitchen that ran that night.
+  limit or breaks that you could set, given that try's kitchen and the limits that it ran at.
 - How many stars a table takes off, and what each night's guests order.
 
 It's checked at run time that every slip has a holdup, that a cook can reach where they're going, and
-that at a limit of 1 no advice is needed for a full stove or for four busy cooks.
+that if the limit was never above 1, no advice is needed for a full stove or for four busy cooks.
