@@ -150,6 +150,11 @@ pub fn Rail.expedite(edit self, now: Int) {
   for number in 0..@tickets.size {
     invariant every order in @tickets { not is_waiting_to_be_served(order) }
 
+    // Once an order has been left waiting, there's no room for a younger one.
+    invariant every earlier in 0..number {
+      if @tickets[earlier].status == :queued { @open_count() == @limit }
+    }
+
     if @tickets[number].status == :queued and @open_count() < @limit { @tickets[number].start() }
   }
 
