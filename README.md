@@ -29,32 +29,33 @@ Each of these holds for every kitchen and every set of orders, as long as the ga
   when every table has been served.
 - **The chef.** Between ticks, each started table's unstarted dishes are timed to finish with its
   slowest one. Revising that plan never changes a dish that has been started.
-- **The walk-in.** No work on a dish is credited to a cook who is in the walk-in or on the way there.
+- **The walk-in.** A cook who is in the walk-in, or on the way there, does no work on any dish.
   If all of a stove's cooks are, its dishes get no further, except those cooking in their pans.
 - **Tempers.** Any cook's temper rises when they feel a bump, or heat of over 3°. Once they've boiled
   over, only the walk-in calms them.
-- **Breaks.** No two cooks are on a break at once. A cook begins one only with no job, with a temper
-  that has reached your setting, and with no dish to start or plate on their stoves within two
-  minutes, leaving out those that have a cook or can't get a pan. They count as cooling off until
-  they're completely calm. When an unstarted dish gets no cook, the reason found is a break only if
-  a pan was free. That this reason is the one recorded is only tested.
+- **Breaks.** No two cooks are on a break at once. A cook begins one only if they have no job, their
+  temper has reached your setting, and no dish on their stoves needs starting or plating within two
+  minutes. Dishes that have a cook or can't get a pan don't count. The break lasts until the cook is
+  completely calm.
+- **Blaming a break.** When the game works out why nobody was sent to start a dish, it blames a break
+  only if a pan was free. That service and the review then give that same reason is only tested.
 - **Jobs.** A cook works only on dishes for the stoves that you gave them. No two cooks have the same
   dish, and nobody works on one that's ready.
-- **Older tables.** When jobs are handed out, say that a dish is left waiting with its start time come
-  and a pan free. Then no free cook who covers its stove is sent to start a younger table's dish, or
-  is left idle.
+- **Older tables.** No free cook is left idle, or sent to start a younger table's dish, while a dish
+  on one of their stoves is due to start, has no cook and still has a pan free. That the older table
+  gets the last pan, when two want it, is only tested.
 - **The limit.** Service runs in the kitchen that you organized, and opens at its limit. No more
-  orders are started at once than the limit that's in force. An order that has come in waits only if
-  that has been reached, even just after a raise, and the oldest is started first.
+  orders are started at once than the limit that's in force. No order waits while there's room for
+  it, even just after a raise, and the oldest is started first.
 - **Changing the limit.** During service, a change takes effect just when it leaves the limit from 1
   to 10, and no lower than the orders already started. It takes no time, undoes no work, and leaves
   the limit that you opened with alone. No tick changes the limit. The lowest and highest that it has
   been in that try are kept for the review.
-- **Cold plates.** The review lists just the plates that waited for over three minutes. There are
-  always enough recorded slips to cover a plate's wait, and its holdups add up to exactly that wait.
-  Each holdup that's listed was recorded for that table.
+- **Cold plates.** The review lists just the plates that waited for over three minutes. A plate's
+  holdups add up to exactly its wait, and each was recorded for its table during service.
 - **The rating.** It's the average of the tables' stars, rounded down to a tenth. It's 5.0 just when
-  no plate was cold and no table waited for over 25 minutes.
+  no plate was cold and no table waited for over 25 minutes. That a wait is counted from when the
+  order really came in is only tested.
 
 ## What's only tested
 The proofs stop at the game's state. That the keys change it as they should, and that the screens
@@ -71,11 +72,11 @@ show it, is only tested. So are these, the first five after every tick of genera
 - That with no spot moved, no breaks set and the limit left alone, service goes as it did before you
   could change those. Six nights that were recorded then are compared tick by tick. Six more, with
   spots and breaks, check that plates and tables keep their times if the limit is left alone.
-- That a night ends at all, in any kitchen that's allowed to open, and that orders come in on time.
+- That a night ends at all, in any kitchen that's allowed to open.
 - That each holdup that's listed made that plate wait longer, and by how much.
 - That the review's advice, and the tip before a retry, ask only for a cook that you could add, or a
   limit or breaks that you could set, given that try's kitchen and the limits that it ran at.
-- How many stars a table takes off, and what each night's guests order.
+- How many stars a table takes off, what each night's guests order, and that orders come in on time.
 
-It's checked at run time that every slip has a holdup, that a cook can reach where they're going, and
-that if the limit was never above 1, no advice is needed for a full stove or for four busy cooks.
+The game also checks as it runs that every delay to a table has a holdup, that a cook can reach where
+they're going, and that there's some advice to give for each cold plate that it shows.
