@@ -41,9 +41,9 @@ Each of these holds for every kitchen and every set of orders, as long as the ga
   only if a pan was free. That service and the review then give that same reason is only tested.
 - **Jobs.** A cook works only on dishes for the stoves that you gave them. No two cooks have the same
   dish, and nobody works on one that's ready.
-- **Older tables.** No free cook is left idle, or sent to start a younger table's dish, while a dish
-  on one of their stoves is due to start, has no cook and still has a pan free. That the older table
-  gets the last pan, when two want it, is only tested.
+- **Older tables.** When jobs are handed out, no free cook is left idle, or sent to start a younger
+  table's dish, while a dish on one of their stoves is due to start, has no cook and still has a pan
+  free. That the older table gets the last pan, when two want it, is only tested.
 - **The limit.** Service runs in the kitchen that you organized, and opens at its limit. No more
   orders are started at once than the limit that's in force. No order waits while there's room for
   it, even just after a raise, and the oldest is started first.
