@@ -33,3 +33,39 @@ from the starting kitchen. Type any keys, and then Enter.
 4. **It can ask for a cooler spot when there's none.** With `--seed 1` and keys `B↓↓←←←`, Bo waits on
    a tile that no stove heats. The advice for T7's chicken is still "Give Bo a cooler spot or more
    breaks, or put another cook on the range."
+
+## 2027-01-07, again, at acecba1
+**No bug found.**
+
+### What was tried
+- The built game, in a real terminal: the pace at each speed and with a key held down, Ctrl-Z and
+  `fg`, Ctrl-C, four signals, closing the terminal, and redirected input and output. It kept time,
+  carried on where it had stopped, and put the terminal back.
+- 36,000 random keys in bursts, among them clicks, pastes and accented letters, in windows from 80
+  by 24 to 200 by 60. Nothing panicked.
+- A search for the worst kitchens that may open, through a caller that isn't committed. It tried
+  60,000 changes, and kept those that gave a longer night, more collisions or a colder plate. Every
+  night ended, the longest after about nine and a half hours of kitchen time.
+- README.md's words on difficulty, over 100 weeks. The starting kitchen averages 3.1 on Tuesday and
+  2.1 on Saturday. A search found kitchens that average over 4 from Tuesday to Friday.
+- 22,500 nights with one cook added to one stove, as the review often advises, to see whether each
+  cook who left over collisions had been in one.
+
+### For the owner to decide
+Both are on Tuesday, from the starting kitchen. Type any keys, and then Enter.
+
+1. **"Collisions" can be blamed for a cook who has had none.** With `--seed 848` and keys `2c`, Cruz
+   is added to the range, so Cruz's spot follows it onto Bo's tile. They stand there together from
+   6:00, and at 6:17 Cruz boils over, without having taken a step or been bumped. T2's chicken sat
+   for 4m00, and its main holdup is 2m40 of "Cruz was cooling off from collisions". The advice is
+   "Clear Cruz's aisle, or put another cook on the pots." What's wrong is the shared spot: after
+   `r` and `C↓`, T2 is served hot. Seed 1112 blames three plates in the same way. Sharing a tile is
+   meant to annoy cooks, and it counts as collisions, so this isn't listed as a bug. But NOTES.md
+   mentions sharing only after a collision, and neither the help nor the advice mentions it at all.
+   Should a shared spot have its own reason and advice?
+2. **Idle cooks can be stuck on one tile until one boils over.** With `--seed 868` and no keys, Bo
+   and Dot share the top tile at the pass from 7:15 until after 7:25. Their shortest way back is
+   through Cruz's spot, where Cruz is waiting, and they never take the open way round. Ada is stuck
+   there too, and boils over at 7:20 with no job in hand, which holds up T8's burger. NOTES.md says
+   that idle cooks wait for the way to clear, but this way doesn't clear until Cruz gets a job.
+   Should they go round a cook who's standing at their own spot?
