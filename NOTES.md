@@ -1,11 +1,7 @@
 # Notes
 
 ## Open questions about the spec
-- Should `[` be able to take the limit below the number of orders that are already started? The
-  ticket says that it lowers the limit by one, but "3/2 started" would break rule 4, which the ticket
-  doesn't name. So at "3/3 started" it does nothing. This means that the limit can't be lowered while
-  orders are waiting, since a served table's place is filled at once. The other way is to let the
-  started orders finish and start no more, with rule 4 saying only when an order may be started.
+None.
 
 ## Rules that must always hold
 1. A table is served only when every dish on its ticket is ready, and gets each dish exactly once.
