@@ -773,3 +773,16 @@ test "a limit counts toward the advice even if it's changed straight back" {
   high.rush(List.filled(6, [:chicken]))
   expect high.press("[]s").contains("Try starting more orders at once.")
 }
+
+test "idle cooks go round Cruz, and get back from the pass to their spots" {
+  var player = Player.new(868)
+  _ = player.press("\r")
+  _ = player.pause_at("7:15")
+  for person in player.dinner().workers.filter(other => other.cook is :bo | :dot) {
+    expect person.tile == player.app.setup.waiting_spot(person.cook)
+  }
+
+  screen = player.press("s")
+  expect summary_on(screen) == "3.2 9 of 26 plates cold · 82 collisions · 9 trips to the walk-in"
+  expect waits_on(screen) == "9m 13m 16m 21m 29m 18m 16m 28m 18m"
+}
