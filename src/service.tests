@@ -285,6 +285,56 @@ fn check_steps(before: Service, dealt: Service, after: Service) {
   expect bumped.all(tile => after.collisions[before.collisions.size..].has(tile))
 }
 
+// The first steps of the shortest ways to a place that keep off `avoided`, clockwise from up. It
+// shares nothing with the routes that the cooks use.
+fn first_steps(layout: floor.Layout, from: Tile, to: Place, avoided: [Tile]) -> List<Tile> {
+  goals: List<Tile> = match to {
+    :station(station) => [layout.spot(station)]
+    :waiting_spot(spot) => [spot]
+    :pass | :walk_in => panic("an idle cook has no business there")
+  }
+
+  if goals.has(from) { return [] }
+
+  var unvisited = floor.tiles.filter(tile => layout.is_floor(tile) and not avoided.has(tile))
+  var ring = unvisited.filter(tile => goals.has(tile))
+  while not ring.is_empty() and not ring.any(tile => are_adjacent(tile, from)) {
+    unvisited.retain(tile => not ring.has(tile))
+    ring = unvisited.filter(tile => ring.any(inner => are_adjacent(tile, inner)))
+  }
+
+  floor.Direction.all.map(direction => from.next(direction)).filter(tile => ring.has(tile))
+}
+
+fn are_adjacent(tile: Tile, other: Tile) -> Bool {
+  (tile.x - other.x).abs() + (tile.y - other.y).abs() == 1
+}
+
+// Where an idle cook should be after the turn that they're about to take.
+fn Service.expected_stroll(self, index: Size) -> Tile {
+  idler = @workers[index]
+  place = @idle_destination(index) else return idler.tile
+  others = @workers.filter(other => other.cook != idler.cook and other.task != :cooling)
+  settled = others
+    .filter(other => other.task == :idle and other.tile == @setup.waiting_spot(other.cook))
+    .map(other => other.tile)
+  round = first_steps(@setup.layout, idler.tile, place, settled)
+  ways = if round.is_empty() { first_steps(@setup.layout, idler.tile, place, []) } else { round }
+  ways.first_where(tile => others.all(other => other.tile != tile)) else idler.tile
+}
+
+// An idle cook goes round those who are idle at their own spots, and waits behind one only if
+// there's no way round. This replays the tick's turns, to see what each cook saw.
+fn check_strolls(take replay: Service, after: Service) {
+  var holdups = Map<DishId, Holdup>()
+  replay.now += 1
+  replay.simmer_pans()
+  for index, moved in after.workers {
+    if replay.workers[index].task == :idle { expect moved.tile == replay.expected_stroll(index) }
+    replay.take_turn(index, edit holdups)
+  }
+}
+
 // The kitchen at the start of its next tick, when the jobs are out and nobody has moved.
 fn with_jobs(take service: Service) -> Service {
   service.hand_out_jobs()
@@ -643,6 +693,7 @@ fn check_night(kitchen: Setup, evening: Night, limit_changes: [(Int, Int)] = [])
     check_breaks(dealt, service)
     check_tick(ready, service)
     check_steps(before, ready, service)
+    check_strolls(ready, service)
     check_slips(before, ready, service)
     check_tempers(ready, service)
     expect service.now < 10_000
