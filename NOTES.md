@@ -17,8 +17,8 @@ None.
 9. No two cooks are ever on a break at once.
 10. A cook begins a break only with no job, and with a temper that has reached the setting that I
     chose.
-11. With no spot moved, no breaks set and the limit left as it opened, service goes just as it did
-    before there were spots or breaks.
+11. An idle cook never waits behind a cook who's idle at their own spot when there's a way round
+    such cooks.
 12. A break is never blamed for a tick in which the dish had no pan to start in.
 
 ## Other rules
@@ -74,7 +74,11 @@ None.
   by that try's kitchen and limits, so it doesn't change as you rearrange.
 - The chef plans as if nothing will go wrong, so waiting for a pan or a cook shows up as a slip.
 - A collision costs the walker a tick and annoys both cooks. They then squeeze onto one tile, which
-  annoys them for as long as they share it. Idle cooks wait for the way to clear.
+  annoys them for as long as they share it.
+- At each of their turns, an idle cook who's going somewhere follows a shortest way that steps on no
+  tile where another idle cook stands at their own spot, or the direct way if there's none. They step
+  only onto empty tiles, trying up, right, down and left in that order, and otherwise wait. They time
+  setting out by the direct distance, so a way round can make them late.
 - A stove gives off heat only while it has food on it.
 - A cook who boils over finishes carrying what they hold, drops any other job, and stays in the
   walk-in until they're completely calm. It has room for everyone.

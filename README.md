@@ -65,13 +65,12 @@ show it, is only tested. So are these, the first five after every tick of genera
   heat, collisions or a break sent a cook to the walk-in.
 - That cooks otherwise take up the right dish, begin it at the chef's time and stand where the work
   is, and that a stove never has more than two pans in use.
-- Walking and collisions.
+- Walking and collisions, and that idle cooks go round those who are idle at their own spots.
 - Which heat and bumps a cook feels, how much each adds, and when they go to the walk-in and come back.
 - That a cook who qualifies for a break does get one, the highest temper first, and sets off at once.
 - That cooks begin at their waiting spots and go back to them.
-- That with no spot moved, no breaks set and the limit left alone, service goes as it did before you
-  could change those. Six nights that were recorded then are compared tick by tick. Six more, with
-  spots and breaks, check that plates and tables keep their times if the limit is left alone.
+- That service runs as it did when it was recorded. Six nights are compared tick by tick. Six more,
+  with spots and breaks, check that plates and tables keep their times.
 - That a night ends at all, in any kitchen that's allowed to open.
 - That each holdup that's listed made that plate wait longer, and by how much.
 - That the review's advice, and the tip before a retry, ask only for a cook that you could add, or a

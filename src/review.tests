@@ -74,7 +74,11 @@ test "a plate that goes cold because one cook has too much to do is traced to th
 
 test "a holdup that stopped the cold plate too isn't why it went cold" {
   // T2's ribeye gets ahead while its burger waits for a pan. Ada then cools off, which stops both.
-  result = review_of(rush(Setup.new(), [[:burger, :gratin], [:calamari, :burger, :ribeye]]))
+  var dinner = rush(Setup.new(), [[:burger, :gratin], [:risotto, :burger, :ribeye]])
+  dinner.run_to_close()
+  expect dinner.slips.any(slip => slip.id.ticket == 1 and slip.holdup is :cooling_off(:ada, _))
+
+  result = Review.new(dinner)
   ribeye = result.cold_plates().first_where(plate => plate.item == :ribeye) else panic("it's cold")
   expect ribeye.causes[0].item == :burger and ribeye.causes[0].holdup == :no_pan
   expect result.trips > 0 and not ribeye.causes.any(cause => cause.holdup is :cooling_off(_, _))

@@ -160,11 +160,15 @@ test "a cook who boils over goes to the walk-in, and comes back calm" {
 }
 
 test "a cook who boils over with full hands still goes, even if it's cool at the pass" {
-  var service = Service.new(Setup.new(), Night { seed: 25 }.orders())
+  var service = Service.new(Setup.new(), Night { seed: 2210 }.orders())
   while service.worker(:dot).temper() < worker.boiling_point { service.tick() }
   :dish(id) = service.worker(:dot).task else panic("Dot is holding a dish")
   while service.rail.dish(id).is_in_hand() { service.tick() }
-  expect service.worker(:dot).task == :storming
+  dot = service.worker(:dot)
+  expect dot.task == :storming
+
+  // A single tick of settling there would have taken her below boiling.
+  expect dot.temper() == 1001 and service.setup.layout.heat(dot.tile, service.lit_stoves()) == 0
 }
 
 test "a station stops while its only cook is away, and goes on if it has another" {
@@ -769,11 +773,11 @@ fn fingerprint(kitchen: Setup, evening: Night) -> u32 {
   crc.crc32(0, "{story}{service.slips} {service.trips} {service.collisions}")
 }
 
-// These were recorded before the game had waiting spots or breaks.
-test "with no spot moved and no breaks set, service goes as it always has" {
+// Record these again only for a change that's meant to alter how service runs.
+test "with no spot moved and no breaks set, service goes as it was recorded" {
   kitchens = [Setup.new(), alone(:bo), scrambled(0), scrambled(1), scrambled(2), scrambled(3)]
   expect kitchens.map(kitchen => fingerprint(kitchen, Night { seed: 7, day: :saturday }))
-    == [31466299, 3200526806, 2949011741, 2713160239, 1124303566, 232837681]
+    == [4057209412, 3200526806, 2949011741, 2713160239, 612059450, 480387032]
 }
 
 // A checksum of when each plate came up and each table was served, and of every slip. It doesn't

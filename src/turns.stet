@@ -67,20 +67,29 @@ pub fn Service.workers_at(self, tile: Tile) -> List<Size> {
     .filter(index => @workers[index].tile == tile and @workers[index].task != :cooling)
 }
 
-fn Service.free_step(self, from: Tile, to: Place) -> Tile? {
-  @routes.next_steps(from, to).first_where(tile => @workers_at(tile).is_empty())
+fn Service.first_empty(self, tiles: [Tile]) -> Tile? {
+  tiles.first_where(tile => @workers_at(tile).is_empty())
 }
 
-// A cook who isn't in a hurry waits for the way to clear.
+// A cook who isn't in a hurry waits for the way to clear. One who's idle at their own spot won't be
+// moving on, so the way goes round them if it can.
 fn Service.stroll(edit self, index: Size, to: Place) {
-  if @free_step(@workers[index].tile, to) is some(tile) { @workers[index].step_to(tile) }
+  from = @workers[index].tile
+  if @routes.distance(from, to) == 0 { return }
+
+  settled = @workers
+    .filter(other => other.task == :idle and other.tile == @setup.waiting_spot(other.cook))
+    .map(other => other.tile)
+  ways =
+    routes.next_steps_around(@setup.layout, from, to, settled) else @routes.next_steps(from, to)
+  if @first_empty(ways) is some(tile) { @workers[index].step_to(tile) }
 }
 
 // Takes a step, or collides. The step after a collision squeezes onto the other
 // cook's tile, so that no aisle can stay blocked.
 fn Service.push_toward(edit self, index: Size, to: Place) {
-  from = @workers[index].tile
-  tile = @free_step(from, to) else @routes.next_steps(from, to)[0]
+  ways = @routes.next_steps(@workers[index].tile, to)
+  tile = @first_empty(ways) else ways[0]
   if @workers[index].blocked_by is none and @workers_at(tile).first() is some(other) {
     @workers[index].run_into(@workers[other].cook)
     @workers[other].feel_bump()

@@ -284,7 +284,7 @@ test "the plan counts each tile's collisions, and gives the advice that most pla
   _ = player.press("s")
   report = player.report()
   expect report.cold_plates().count(plate => plate.causes[0].holdup is :cooling_off(:ada, _)) == 3
-  expect report.cold_plates().size == 5
+  expect report.cold_plates().size == 4
 
   plan = player.press("r")
   expect plan.contains("From the review: Clear Ada's aisle")
@@ -313,10 +313,10 @@ fn waits_on(screen: Str) -> Text { screen.lines()[6].words().list()[1..].join(" 
 test "a table's quick last dish doesn't lose its turn to later tables" {
   var player = Player.new(7)
   screen = player.press("\rs")
-  expect screen.contains("☆ 2.5") and screen.contains("12 of 30 plates cold")
-  expect waits_on(screen) == "13m 15m 16m 9m 29m 7m 19m 16m 24m"
+  expect screen.contains("☆ 2.3") and screen.contains("14 of 30 plates cold")
+  expect waits_on(screen) == "13m 15m 17m 10m 29m 7m 22m 19m 26m"
   salmon = player.select("T7's salmon")
-  expect salmon.contains("sat for 6m30:")
+  expect salmon.contains("sat for 8m50:")
   expect salmon.contains("Put another cook on the pots, or start fewer orders at once.")
 }
 
@@ -334,9 +334,9 @@ fn Player.advice_for(edit self, plate: Str) -> Text { @select(plate).lines()[21]
 test "with a limit of 1, the review doesn't ask for fewer orders" {
   var player = Player.new(7)
   screen = player.press("----\rs")
-  expect screen.contains("☆ 2.1") and screen.contains("10 of 30 plates cold")
+  expect screen.contains("☆ 2.0") and screen.contains("10 of 30 plates cold")
   expect player.advice_for("T9's schnitzel") == "Put another cook on the pots."
-  expect player.advice_for("T7's mussels")
+  expect player.advice_for("T7's schnitzel")
     == "Give Bo a cooler spot or more breaks, or put another cook on the range."
 }
 
@@ -350,17 +350,17 @@ test "with a limit of 10, it doesn't ask for more" {
 test "it doesn't ask for a second cook on a stove that has two" {
   var player = Player.new(10)
   _ = player.press("1d\rs")
-  expect player.select("T7's chicken").contains("sat for 6m50:")
+  expect player.select("T7's chicken").contains("sat for 6m40:")
   expect player.advice_for("T7's chicken") == "Clear Ada's aisle, or put another cook on the grill."
 }
 
 const everyone_everywhere = "1bcd2acd3abc4abd5abd"
 
 test "it doesn't ask for a cook on a stove that has all four" {
-  var player = Player.new(7)
+  var player = Player.new(22)
   screen = player.press("{everyone_everywhere}\rs")
-  expect screen.contains("☆ 3.8") and screen.contains("6 of 30 plates cold")
-  expect player.advice_for("T9's schnitzel") == "Clear Ada's aisle."
+  expect screen.contains("☆ 2.8") and screen.contains("11 of 30 plates cold")
+  expect player.advice_for("T7's chicken") == "Clear Ada's aisle."
 }
 
 // The tip beside the crew, with its lines joined.
@@ -373,7 +373,7 @@ fn tip_on(screen: Str) -> Text {
 }
 
 test "the tip before a retry goes by the kitchen of the last try" {
-  var player = Player.new(7)
+  var player = Player.new(22)
   expect tip_on(player.press("{everyone_everywhere}\rsr")) == "From the review: Clear Ada's aisle."
   expect tip_on(player.press("4b")) == "From the review: Clear Ada's aisle."
   expect not player.app.setup.covers(:bo, :fryer)
@@ -513,14 +513,14 @@ test "a capital picks a cook, whose keys are shown, and small initials then do n
 }
 
 test "Ada's spot jumps the pillar, and she waits there" {
-  var player = Player.new(7)
+  var player = Player.new(4)
   expect tile_on(player.screen(), 3, 1) == ["@Ada", "[16°]", ""]
   plan = player.press("A{down}")
   expect tile_on(plan, 3, 1)[0] == "" and tile_on(plan, 3, 3) == ["@Ada", "3°", ""]
   screen = player.press("\rs")
-  expect summary_on(screen) == "3.0 11 of 30 plates cold · 73 collisions · 8 trips to the walk-in"
-  expect player.select("T3's burger").contains("sat for 7m00:")
-  expect player.advice_for("T3's burger")
+  expect summary_on(screen) == "3.4 7 of 24 plates cold · 68 collisions · 7 trips to the walk-in"
+  expect player.select("T9's ribeye").contains("sat for 5m10:")
+  expect player.advice_for("T9's ribeye")
     == "Give Dot a cooler spot or more breaks, or put another cook on the oven."
 }
 
@@ -532,7 +532,7 @@ fn summary_on(screen: Str) -> Text {
 test "a spot that all four share shows each of them, with its heat and collisions" {
   var player = Player.new(7)
   plan = player.press("\rsrB{left}C{left}{left}D{right}")
-  expect tile_on(plan, 3, 1) == ["@ABCD", "[16°]", "×15"]
+  expect tile_on(plan, 3, 1) == ["@ABCD", "[16°]", "×12"]
 }
 
 const fryer_on_cruz = "C{right}{up}4{right}"
@@ -550,14 +550,14 @@ test "once it's reset, it's the front of the moved stove" {
   var player = Player.new(7)
   expect tile_on(player.press("{fryer_on_cruz}Cr"), 6, 1)[0] == "@Cruz"
   expect summary_on(player.press("\rs"))
-    == "2.5 11 of 30 plates cold · 77 collisions · 9 trips to the walk-in"
+    == "2.5 14 of 30 plates cold · 76 collisions · 8 trips to the walk-in"
 }
 
 test "a covered spot doesn't matter on its cook's night off" {
   var player = Player.new(7)
   expect not player.press("{fryer_on_cruz}cb5cb").contains("@C")
   expect summary_on(player.press("\rs"))
-    == "2.3 14 of 30 plates cold · 59 collisions · 6 trips to the walk-in"
+    == "2.1 13 of 30 plates cold · 51 collisions · 6 trips to the walk-in"
 }
 
 test "a spot that follows a stove into the wall is still shown, and can be moved out" {
@@ -586,7 +586,7 @@ test "t cycles the picked cook's breaks, and does nothing to a station" {
 test "a spot that's reset and breaks that have come full circle leave the kitchen as it began" {
   var player = Player.new(7)
   expect summary_on(player.press("A{down}rtttttb1t\rs"))
-    == "2.5 12 of 30 plates cold · 69 collisions · 10 trips to the walk-in"
+    == "2.3 14 of 30 plates cold · 73 collisions · 8 trips to the walk-in"
   expect player.app.setup == Setup.new()
 }
 
@@ -597,8 +597,8 @@ test "breaks at 40% save most trips, and are counted apart from them" {
   expect player.dinner().breaks.map(taken => taken.cook) == [:bo, :dot, :bo]
   screen = player.press("s")
   expect summary_on(screen)
-    == "3.6 7 of 30 plates cold · 88 collisions · 3 trips to the walk-in · 14 breaks"
-  expect waits_on(screen) == "13m 14m 15m 10m 22m 7m 9m 21m 14m"
+    == "3.8 5 of 30 plates cold · 87 collisions · 1 trip to the walk-in · 15 breaks"
+  expect waits_on(screen) == "13m 14m 15m 10m 22m 7m 9m 14m 19m"
 }
 
 test "spots and breaks work together, and last through later nights, retries and nights off" {
@@ -606,7 +606,7 @@ test "spots and breaks work together, and last through later nights, retries and
   plan = player.press("A{down}tttB{down}{down}tttC{right}{up}tttD{down}{down}{left}ttt")
   kitchen = copy player.app.setup
   expect summary_on(player.press("\rs"))
-    == "3.8 6 of 30 plates cold · 70 collisions · 1 trip to the walk-in · 8 breaks"
+    == "3.6 7 of 30 plates cold · 80 collisions · 2 trips to the walk-in · 9 breaks"
   wednesday = player.press("n")
   expect wednesday.contains("Wednesday") and wednesday.lines()[1..] == plan.lines()[1..]
 
@@ -617,45 +617,44 @@ test "spots and breaks work together, and last through later nights, retries and
 }
 
 test "the review traces a cold plate to a break" {
-  var player = Player.new(29)
+  var player = Player.new(250)
   expect summary_on(player.press("AttttBttttCttttDtttt\rs"))
-    == "3.2 8 of 29 plates cold · 97 collisions · 2 trips to the walk-in · 19 breaks"
-  screen = player.select("T7's schnitzel")
-  expect screen.contains("sat for 6m20:")
+    == "3.8 5 of 26 plates cold · 97 collisions · 3 trips to the walk-in · 17 breaks"
+  screen = player.select("T5's schnitzel")
+  expect screen.contains("sat for 6m30:")
   main_holdup = screen.lines()[17].trim()
   expect main_holdup.starts_with("2m10") and main_holdup.contains("Cruz was on a break")
-  expect player.advice_for("T7's schnitzel")
+  expect player.advice_for("T5's schnitzel")
     == "Give Cruz fewer breaks, or put another cook on the fryer."
-  expect player.advice_for("T8's chicken")
+  expect player.advice_for("T6's ribeye")
     == "Give Bo a cooler spot, or put another cook on the range."
 }
 
 test "but it blames a full stove ahead of a break" {
-  var player = Player.new(26)
+  var player = Player.new(30)
   expect summary_on(player.press("AtttBtttCtttDttt\rs"))
-    == "3.8 6 of 26 plates cold · 73 collisions · 2 trips to the walk-in · 11 breaks"
+    == "2.6 11 of 30 plates cold · 74 collisions · 1 trip to the walk-in · 13 breaks"
 
-  // It's the second of that table's two burgers.
-  _ = player.select("T6's burger")
-  screen = player.press(down)
-  expect screen.contains("T6's burger was up at") and screen.contains("sat for 9m30:")
+  // Ada is on a break for 4m00 of the time that the grill is full.
+  screen = player.select("T3's ribeye")
+  expect screen.contains("sat for 14m20:")
   main_holdup = screen.lines()[17].trim()
-  expect main_holdup.starts_with("7m50") and main_holdup.contains("no pan was free at the range")
+  expect main_holdup.starts_with("7m30") and main_holdup.contains("no pan was free at the grill")
   expect screen.lines()[21].trim()
     == "Start fewer orders at once, so that tables don't compete for pans."
 }
 
 test "so does the rail, during service" {
-  var player = Player.new(26)
+  var player = Player.new(30)
   _ = player.press("AtttBtttCtttDttt\r")
   loop {
     player.app.tick()
     dinner = player.dinner()
-    has_slipped = dinner.slips.any(slip => slip.id.ticket == 5 and slip.at == dinner.now)
-    if has_slipped and dinner.workers[1].is_on_break and dinner.pans(:range).size == 2 { break }
+    has_slipped = dinner.slips.any(slip => slip.id.ticket == 2 and slip.at == dinner.now)
+    if has_slipped and dinner.workers[0].is_on_break and dinner.pans(:grill).size == 2 { break }
   }
 
-  expect player.screen().lines().any(line => line.contains(" T6 ") and line.contains("range full"))
+  expect player.screen().lines().any(line => line.contains(" T3 ") and line.contains("grill full"))
 }
 
 test "a cook on a break says so, and never looks furious, even at 80%" {
@@ -704,8 +703,8 @@ test "] starts the oldest waiting order right then, and a retry goes back to the
   expect third.contains("PAUSED") and player.dinner().now == 180
 
   screen = player.press("s")
-  expect summary_on(screen) == "3.0 10 of 30 plates cold · 82 collisions · 11 trips to the walk-in"
-  expect waits_on(screen) == "13m 14m 21m 25m 32m 20m 13m 25m 29m"
+  expect summary_on(screen) == "3.0 12 of 30 plates cold · 79 collisions · 10 trips to the walk-in"
+  expect waits_on(screen) == "13m 14m 22m 24m 32m 20m 13m 28m 29m"
   expect player.press("r").contains("- 1 +")
   expect orders_on(player.press("\r")) == "ORDERS 1/1 started"
 }
@@ -716,7 +715,7 @@ test "[ lowers the limit for the rest of the night, but not for the next" {
   expect orders_on(player.pause_at("6:45")) == "ORDERS 1/5 started"
   expect orders_on(player.press("[[[")) == "ORDERS 1/2 started"
   expect summary_on(player.press("s"))
-    == "3.2 9 of 30 plates cold · 70 collisions · 10 trips to the walk-in"
+    == "2.7 12 of 30 plates cold · 73 collisions · 8 trips to the walk-in"
   wednesday = player.press("n")
   expect wednesday.contains("Wednesday") and wednesday.contains("- 5 +")
 }
@@ -746,7 +745,7 @@ test "a limit that's raised as the doors open gives the same night, and the same
   var raised = Player.new(7), opened = Player.new(7)
   screen = raised.press("----\r ]]]]s")
   expect screen == opened.press("\rs") and raised.report().visits == opened.report().visits
-  expect summary_on(screen) == "2.5 12 of 30 plates cold · 69 collisions · 10 trips to the walk-in"
+  expect summary_on(screen) == "2.3 14 of 30 plates cold · 73 collisions · 8 trips to the walk-in"
   expect raised.advice_for("T3's risotto")
     == "Put another cook on the oven, or start fewer orders at once."
 }
@@ -755,7 +754,7 @@ test "a night that opened at 10 and was lowered calls for more orders" {
   var player = Player.new(11)
   expect orders_on(player.press("2d3a5b+++++\r {"[".repeat(9)}")) == "ORDERS 1/1 started"
   screen = player.press("s")
-  expect summary_on(screen) == "3.1 0 of 22 plates cold · 46 collisions · 5 trips to the walk-in"
+  expect summary_on(screen) == "3.6 0 of 22 plates cold · 49 collisions · 6 trips to the walk-in"
   expect screen.contains("But some tables waited too long. Try starting more orders at once.")
 }
 
