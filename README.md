@@ -69,8 +69,8 @@ show it, is only tested. So are these, the first five after every tick of genera
 - Which heat and bumps a cook feels, how much each adds, and when they go to the walk-in and come back.
 - That a cook who qualifies for a break does get one, the highest temper first, and sets off at once.
 - That cooks begin at their waiting spots and go back to them.
-- That service runs as it did when it was recorded. Six nights are compared tick by tick. Six more,
-  with spots and breaks, check that plates and tables keep their times.
+- That service runs as it did when it was recorded. Twelve nights are compared tick by tick, six of
+  them with spots and breaks.
 - That a night ends at all, in any kitchen that's allowed to open.
 - That each holdup that's listed made that plate wait longer, and by how much.
 - That the review's advice, and the tip before a retry, ask only for a cook that you could add, or a

@@ -762,44 +762,36 @@ test "so it does when one cook has every station" {
   )
 }
 
-// A checksum of every cook's tile, task and temper in every tick, and of the night's records.
-fn fingerprint(kitchen: Setup, evening: Night) -> u32 {
-  var service = Service.new(kitchen, evening.orders()), story = ""
+// Two checksums. The first is of what happened, down to every cook's tile, task and temper in every
+// tick. The second is of what was blamed for it.
+fn fingerprint(kitchen: Setup) -> (u32, u32) {
+  var service = Service.new(kitchen, Night { seed: 7, day: :saturday }.orders()), story = ""
   while not service.is_over() {
     for person in service.workers { story.add("{person.tile} {person.task} {person.temper()} ") }
     service.tick()
   }
 
-  crc.crc32(0, "{story}{service.slips} {service.trips} {service.collisions}")
+  for order in service.rail.tickets { story.add("{order.plates} {order.status} ") }
+  for slip in service.slips { story.add("{slip.at} {slip.id} {slip.ahead} ") }
+  for trip in service.trips { story.add("{trip.at} {trip.cook} ") }
+  blame = "{service.slips.map(slip => slip.holdup)} {service.trips.map(trip => trip.grievance)}"
+  (crc.crc32(0, "{story}{service.collisions}"), crc.crc32(0, blame))
 }
 
-// Record these again only for a change that's meant to alter how service runs.
+// Record a night's first checksum again only for a change that's meant to alter how service runs.
 test "with no spot moved and no breaks set, service goes as it was recorded" {
   kitchens = [Setup.new(), alone(:bo), scrambled(0), scrambled(1), scrambled(2), scrambled(3)]
-  expect kitchens.map(kitchen => fingerprint(kitchen, Night { seed: 7, day: :saturday }))
-    == [4057209412, 3200526806, 2949011741, 2713160239, 612059450, 480387032]
+  nights = kitchens.map(kitchen => fingerprint(kitchen))
+  expect nights.map(((story, _)) => story)
+    == [1047279065, 1654190545, 3337362164, 1811535001, 2638272344, 2151410487]
+  expect nights.map(((_, blame)) => blame)
+    == [2195920009, 2394054200, 440297367, 394596094, 3900689680, 1856381274]
 }
 
-// A checksum of when each plate came up and each table was served, and of every slip. It doesn't
-// tell a break from a full stove, which is left to `check_slips`.
-fn timetable(kitchen: Setup, evening: Night) -> u32 {
-  var service = Service.new(kitchen, evening.orders())
-  service.run_to_close()
-  slips = service.slips.map(slip => if slip.holdup is :on_break(_) {
-    Slip { ..slip, holdup: :no_pan }
-  } else {
-    slip
-  })
-
-  crc.crc32(0, "{service.rail.tickets.map(order => "{order.plates} {order.status}")} {slips}")
-}
-
-// These were recorded before the limit could be changed during service.
-test "with the limit left alone, so does a night with spots and breaks" {
-  nights = List.filled_by(6, seed => timetable(with_habits(scrambled(seed), seed), Night {
-    seed: 7,
-    day: :saturday,
-  }))
-
-  expect nights == [2388873931, 2121086906, 1565179374, 2434795985, 3989293032, 112379235]
+test "so it does with spots and breaks" {
+  nights = List.filled_by(6, seed => fingerprint(with_habits(scrambled(seed), seed)))
+  expect nights.map(((story, _)) => story)
+    == [3434145741, 1529885568, 4035154270, 1021519968, 3736798468, 3509140326]
+  expect nights.map(((_, blame)) => blame)
+    == [308735966, 2413861537, 2188732425, 1710867848, 1487117298, 1676156598]
 }
