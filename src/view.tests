@@ -785,3 +785,31 @@ test "idle cooks go round Cruz, and get back from the pass to their spots" {
   expect summary_on(screen) == "3.2 9 of 26 plates cold · 82 collisions · 9 trips to the walk-in"
   expect waits_on(screen) == "9m 13m 16m 21m 29m 18m 16m 28m 18m"
 }
+
+// One of the selected plate's holdups, without its dish or the time that it began. The main one
+// is 0.
+fn holdup_on(screen: Str, rank: Size) -> Text {
+  line = screen.lines()[17 + rank].trim()
+  reason = line.cut_text("slipped: ").1 else panic("there's no such holdup")
+  "{line.cut(' ').0} {reason.cut_text(" (").0}"
+}
+
+test "a cook who boils over from sharing a spot is blamed for crowding" {
+  var player = Player.new(848)
+  _ = player.press("2c\r")
+  expect player.pause_at("6:18").contains("6:17 Cruz: Give me room! Walk-in!")
+  expect player.press("s").contains("☆ 3.2")
+  screen = player.select("T2's chicken")
+  expect screen.contains("sat for 4m10:")
+  expect holdup_on(screen, 0) == "2m50 Cruz was cooling off from crowding"
+  expect player.advice_for("T2's chicken") == "Give Bo and Cruz separate spots."
+}
+
+test "the spot that's shared needn't be that cook's own" {
+  var player = Player.new(10)
+  expect player.press("2d3a5b\rs").contains("☆ 2.5")
+  screen = player.select("T1's chicken")
+  expect screen.contains("sat for 10m00:")
+  expect holdup_on(screen, 0) == "6m10 Ada was cooling off from crowding"
+  expect player.advice_for("T1's chicken") == "Give Bo and Dot separate spots."
+}
