@@ -4,25 +4,35 @@ test "whatever a cook goes through, the larger part of their temper gets the bla
   cook: Cook,
   seed: u64,
 ) {
-  // The model follows the temper, and works out the heat's part of it without rounding.
-  var person = Worker.new(cook, floor.door), rng = random.new(seed), from_heat = 0.0
+  // The model follows the temper, and works out each cause's part of it without rounding.
+  var person = Worker.new(cook, floor.door), rng = random.new(seed)
+  var from_heat = 0.0, from_bumps = 0.0, from_sharing = 0.0
+  sharing_chance = each(0.08, 0.2, 0.5)
   for _ in 0..500 {
     before = F64(person.temper())
     person.feel_heat(rng.below(10))
-    after = F64(person.temper())
-    from_heat = if after >= before {
-      from_heat + after - before
+    warmed = F64(person.temper())
+    if warmed >= before {
+      from_heat += warmed - before
     } else {
-      from_heat * after / before
+      from_heat *= warmed / before
+      from_bumps *= warmed / before
+      from_sharing *= warmed / before
     }
 
     if rng.chance(0.04) { person.feel_bump() }
-    if rng.chance(0.08) { person.feel_elbow() }
+    bumped = F64(person.temper())
+    from_bumps += bumped - warmed
+    if rng.chance(sharing_chance) { person.feel_elbow() }
+    from_sharing += F64(person.temper()) - bumped
 
     var leaver = copy person
     leaver.storm_off()
-    from_collisions = F64(person.temper()) - from_heat
-    if from_heat > from_collisions + 0.001 { expect leaver.grievance == :heat }
-    if from_collisions > from_heat + 0.001 { expect leaver.grievance == :collisions }
+    if from_heat > from_bumps + from_sharing + 0.001 { expect leaver.grievance == :heat }
+    if from_bumps + from_sharing > from_heat + 0.001 {
+      expect leaver.grievance != :heat
+      if from_bumps > from_sharing + 0.001 { expect leaver.grievance == :collisions }
+      if from_sharing > from_bumps + 0.001 { expect leaver.grievance != :collisions }
+    }
   }
 }
