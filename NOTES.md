@@ -58,8 +58,11 @@ None.
   free cook, a younger table's may start. A cook never drops a job for an older table's dish.
 - When a dish gets no cook, the review blames a full stove first, unless all of that stove's cooks
   are cooling off and the first of them by name boiled over. Next it blames the first cook who's
-  cooling off: for their break, or else for heat or collisions, whichever did more to send them. If
-  they're all busy, it names the first who knows the stove, or else the first.
+  cooling off: for their break, or else for what made them boil over. If they're all busy, it names
+  the first who knows the stove, or else the first.
+- Boiling over is put down to heat if that made up at least half of the temper. Otherwise it's
+  crowding if more came from sharing a tile than from bumps, or else collisions. All three parts
+  settle in proportion.
 - A cold plate is blamed only on ticks in which its table slipped while it went on, or sat on the
   pass. If its own holdups used up some of that lead, the latest of those ticks are the ones listed.
 - A cold plate's advice is for its main holdup, and the stove of the dish that slipped. It leaves out
@@ -68,13 +71,16 @@ None.
   left to advise.
 - The advice for a break is fewer breaks. For heat it's a cooler spot, or more breaks unless that
   cook's setting that night was 20%.
-- After a night with a long wait and no cold plate, the review suggests more orders at once, unless
+- The advice for crowding is just to give two cooks separate spots. Of the pairs of working cooks who
+  share a spot, in order of name, it names the first that includes the blamed cook, or else the
+  first. With no such pair, it's the advice for collisions.
+ wait and no cold plate, the review suggests more orders at once, unless
   the limit was never below 10 in that try. Here and above, a limit counts even if no tick ran at it.
 - The tip before a retry is the advice that the last finished try gave for the most plates. It goes
   by that try's kitchen and limits, so it doesn't change as you rearrange.
 - The chef plans as if nothing will go wrong, so waiting for a pan or a cook shows up as a slip.
-- A collision costs the walker a tick and annoys both cooks. They then squeeze onto one tile, which
-  annoys them for as long as they share it.
+- A collision costs the walker a tick and annoys both cooks. They then squeeze onto one tile.
+  Sharing a tile annoys cooks for as long as it lasts, however they came to share it.
 - At each of their turns, an idle cook who's going somewhere follows a shortest way that steps on no
   tile where another idle cook stands at their own spot, or the direct way if there's none. They step
   only onto empty tiles, trying up, right, down and left in that order, and otherwise wait. They time

@@ -2,9 +2,9 @@
 
 A game for the terminal. You organize a cramped restaurant kitchen, and dinner service then runs by
 itself. The chef works backward from each table's slowest dish so that its plates come up together,
-but collisions and hot stoves send cooks to the walk-in to cool off. You choose where each cook
-waits, and when they take a break. The night's review traces each cold plate to its holdup, and you
-can rearrange the kitchen and try the same orders again.
+but collisions, crowding and hot stoves send cooks to the walk-in to cool off. You choose where each
+cook waits, and when they take a break. The night's review traces each cold plate to its holdup, and
+you can rearrange the kitchen and try the same orders again.
 
     stet build
     tmp/main              # needs a terminal of at least 80 by 24
@@ -62,7 +62,7 @@ The proofs stop at the game's state. That the keys change it as they should, and
 show it, is only tested. So are these, the first five after every tick of generated nights:
 
 - That each recorded holdup really happened: a busy cook had another dish, both pans were taken, or
-  heat, collisions or a break sent a cook to the walk-in.
+  heat, collisions, crowding or a break sent a cook to the walk-in.
 - That cooks otherwise take up the right dish, begin it at the chef's time and stand where the work
   is, and that a stove never has more than two pans in use.
 - Walking and collisions, and that idle cooks go round those who are idle at their own spots.

@@ -20,6 +20,7 @@ pub fn remarks(dinner: Service) -> List<Remark> {
     text: match trip.grievance {
       :heat => "{trip.cook.title}: I'm roasting! Walk-in!"
       :collisions => "{trip.cook.title}: Out of my way! Walk-in!"
+      :crowding => "{trip.cook.title}: Give me room! Walk-in!"
     },
     tone: :bad,
   })

@@ -24,7 +24,7 @@ pub fn draw(edit frame: Frame) {
     ),
     (
       "Tempers",
-      "Collisions raise them, and so does a tile hotter than {worker.bearable_heat}°. A cook who boils over goes to the walk-in, and does no work until calm.",
+      "Collisions, sharing a tile and heat over {worker.bearable_heat}° raise them. A cook who boils over goes to the walk-in, and does no work until calm.",
     ),
     (
       "Downtime",

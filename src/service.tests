@@ -785,7 +785,7 @@ test "with no spot moved and no breaks set, service goes as it was recorded" {
   expect nights.map(((story, _)) => story)
     == [1047279065, 1654190545, 3337362164, 1811535001, 2638272344, 2151410487]
   expect nights.map(((_, blame)) => blame)
-    == [2195920009, 2394054200, 440297367, 394596094, 3900689680, 1856381274]
+    == [2195920009, 2394054200, 440297367, 394596094, 3900689680, 3112508547]
 }
 
 test "so it does with spots and breaks" {

@@ -66,6 +66,19 @@ pub fn Setup.waiting_spot(self, cook: Cook) -> Tile? {
   @moved_spots.get(cook) else @layout.spot(first_stove)
 }
 
+// The pairs of working cooks who have the same spot, in order of name.
+pub fn Setup.pairs_sharing_a_spot(self) -> List<(Cook, Cook)> {
+  var pairs = List<(Cook, Cook)>()
+  for index, first in Cook.all {
+    spot = @waiting_spot(first) else continue
+    for second in Cook.all[index + 1..] {
+      if @waiting_spot(second) == spot { pairs.push((first, second)) }
+    }
+  }
+
+  pairs
+}
+
 pub fn Setup.move_spot(edit self, cook: Cook, direction: Direction) {
   spot = @waiting_spot(cook) else return
   if @layout.next_floor(spot, direction) is some(tile) { @moved_spots[cook] = tile }

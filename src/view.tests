@@ -234,6 +234,12 @@ test "the help explains spots and breaks" {
   expect help.contains("Idle cooks wait at their spot") and help.contains("they take a break")
 }
 
+test "the help says that sharing a tile raises tempers" {
+  var player = Player.new()
+  help = player.press("?").words().list().join(" ")
+  expect help.contains("Tempers Collisions, sharing a tile and heat over 3° raise them.")
+}
+
 test "the help and the keys for service show [ and ]" {
   var player = Player.new()
   expect player.press("\r").lines()[23].trim()
@@ -415,8 +421,13 @@ fn Player.check_advice(edit self, keys: Str = "") {
     tip = Text(screen.lines()[21].trim())
     (holdup, stove) = (plate.causes[0].holdup, plate.causes[0].item.stove)
     has_spare_cook = Cook.all.any(cook => not kitchen.covers(cook, stove))
+    spots = Cook.all.filter_map(cook => kitchen.waiting_spot(cook))
+    can_separate = holdup is :cooling_off(_, :crowding) and Set.of(spots).size < spots.size
+    expect tip.contains("separate spots") == can_separate
     expect tip.contains("cook on the {stove.name}")
-      == (holdup is :cooling_off(_, _) | :on_break(_) | :busy(_) and has_spare_cook)
+      == (holdup is :cooling_off(_, _) | :on_break(_) | :busy(_)
+        and has_spare_cook
+        and not can_separate)
     expect tip.contains("more breaks")
       == (holdup is :cooling_off(cook, :heat) and kitchen.break_setting(cook) != :at_20)
     expect tip.contains("fewer breaks") == (holdup is :on_break(_))
@@ -812,4 +823,10 @@ test "the spot that's shared needn't be that cook's own" {
   expect screen.contains("sat for 10m00:")
   expect holdup_on(screen, 0) == "6m10 Ada was cooling off from crowding"
   expect player.advice_for("T1's chicken") == "Give Bo and Dot separate spots."
+}
+
+test "the tip before a retry names that pair too, even once they've been separated" {
+  var player = Player.new(9)
+  expect tip_on(player.press("2c\rsrC{down}"))
+    == "From the review: Give Bo and Cruz separate spots."
 }

@@ -1,4 +1,5 @@
 // How a holdup is put to the player.
+import ./crew { Cook }
 import ./dish { Item }
 import ./service { Holdup }
 import ./setup { Limit, Setup }
@@ -20,6 +21,7 @@ pub fn full(holdup: Holdup, item: Item) -> Text {
   match holdup {
     :cooling_off(cook, :heat) => "{cook.title} was cooling off from the heat"
     :cooling_off(cook, :collisions) => "{cook.title} was cooling off from collisions"
+    :cooling_off(cook, :crowding) => "{cook.title} was cooling off from crowding"
     :on_break(cook) => "{cook.title} was on a break"
     :collision(cook, other) => "{cook.title} ran into {other.title}"
     :busy(cook) => "{cook.title} was busy with other dishes"
@@ -40,7 +42,9 @@ pub fn advice(holdup: Holdup, item: Item, kitchen: Setup, highest_limit: Limit) 
     :cooling_off(cook, :heat) if kitchen.break_setting(cook) == :at_20 =>
       "Give {cook.title} a cooler spot{or_add_cook}."
     :cooling_off(cook, :heat) => "Give {cook.title} a cooler spot or more breaks{or_add_cook}."
-    :cooling_off(cook, :collisions) => "Clear {cook.title}'s aisle{or_add_cook}."
+    :cooling_off(cook, :crowding) if pair_to_separate(kitchen, cook) is some((first, second)) =>
+      "Give {first.title} and {second.title} separate spots."
+    :cooling_off(cook, :collisions | :crowding) => "Clear {cook.title}'s aisle{or_add_cook}."
     :on_break(cook) => "Give {cook.title} fewer breaks{or_add_cook}."
     :collision(_, other) =>
       "Move the spot where {other.title} stands out of the way to the {stove}."
@@ -54,4 +58,10 @@ pub fn advice(holdup: Holdup, item: Item, kitchen: Setup, highest_limit: Limit) 
     :unfamiliar(_) => "Leave the {stove} to a cook who knows it."
     :walking(cook) => "Bring {cook.title}'s stations closer to each other, the shelf and the pass."
   }
+}
+
+// A cook who can't get onto a shared spot may wait on someone else's, so any pair can be the cause.
+fn pair_to_separate(kitchen: Setup, blamed: Cook) -> (Cook, Cook)? {
+  pairs = kitchen.pairs_sharing_a_spot()
+  pairs.first_where(((first, second)) => first == blamed or second == blamed) else pairs.first()
 }

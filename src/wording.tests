@@ -1,5 +1,6 @@
 // The words are written out here, since the screens' tests take theirs from this module.
 import ./crew { Cook }
+import ./floor { Tile }
 import ./kitchens
 import ./night { Night }
 import ./setup { Limit }
@@ -8,6 +9,7 @@ import ./station
 test full {
   :cooling_off(:bo, :heat), :salmon       => "Bo was cooling off from the heat"
   :cooling_off(:bo, :collisions), :salmon => "Bo was cooling off from collisions"
+  :cooling_off(:bo, :crowding), :salmon   => "Bo was cooling off from crowding"
   :on_break(:bo), :salmon                 => "Bo was on a break"
   :collision(:ada, :dot), :salmon         => "Ada ran into Dot"
   :busy(:cruz), :salmon                   => "Cruz was busy with other dishes"
@@ -51,11 +53,33 @@ test oven_advice {
   :cooling_off(:dot, :heat), 4, 1       => "Give Dot a cooler spot or more breaks."
   :cooling_off(:dot, :collisions), 3, 5 => "Clear Dot's aisle, or put another cook on the oven."
   :cooling_off(:dot, :collisions), 4, 5 => "Clear Dot's aisle."
+  :cooling_off(:dot, :crowding), 1, 5   => "Clear Dot's aisle, or put another cook on the oven."
   :on_break(:dot), 3, 5                 => "Give Dot fewer breaks, or put another cook on the oven."
   :on_break(:dot), 4, 5                 => "Give Dot fewer breaks."
   :busy(:dot), 3, 2                     => "Put another cook on the oven, or start fewer orders at once."
   :busy(:dot), 3, 1                     => "Put another cook on the oven."
   :busy(:dot), 4, 2                     => "Start fewer orders at once."
+}
+
+// Each cook waits in this column of the aisle, or has the night off with a spot in column 2.
+fn crowding_advice(blamed: Cook, columns: [Int?]) -> Text {
+  var kitchen = kitchens.alone(blamed)
+  for index, cook in Cook.all {
+    kitchen.moved_spots[cook] = Tile { x: columns[index] else 2, y: 1 }
+    if columns[index] is not none { kitchen.roster.add((cook, :oven)) }
+  }
+
+  advice(:cooling_off(blamed, :crowding), :gratin, kitchen, 5)
+}
+
+test crowding_advice {
+  :ada, [2, 2, 2, 2]       => "Give Ada and Bo separate spots."
+  :dot, [2, 2, 2, 2]       => "Give Ada and Dot separate spots."
+  :cruz, [2, 3, 3, 2]      => "Give Bo and Cruz separate spots."
+  :ada, [2, 3, 3, 3]       => "Give Bo and Cruz separate spots."
+  :bo, [none, 2, 3, 3]     => "Give Cruz and Dot separate spots."
+  :dot, [none, none, 3, 2] => "Clear Dot's aisle, or put another cook on the oven."
+  :dot, [2, 3, 4, 5]       => "Clear Dot's aisle."
 }
 
 test "with one table at a time, there's advice for every slip, even if no cook can be added" {

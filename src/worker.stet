@@ -18,7 +18,7 @@ const grains_per_point = 1_000_000
 // That goes for a break too.
 pub type Task = idle | dish(DishId) | storming | cooling
 
-pub type Grievance = heat | collisions
+pub type Grievance = heat | collisions | crowding
 
 pub type Worker {
   pub readonly cook: Cook,
@@ -26,8 +26,9 @@ pub type Worker {
   pub readonly task: Task = :idle,
   pub readonly is_on_break: Bool = false,
   points: Size = 0,
-  // How much of that temper came from the heat. The rest came from collisions.
+  // How much of that temper came from the heat, and from sharing a tile. The rest came from bumps.
   heat_grains: Size = 0,
+  elbow_grains: Size = 0,
   // What did the most to send them to the walk-in, the last time that they boiled over.
   pub readonly grievance: Grievance = :heat,
   // Who they've just run into. They squeeze past on their next step.
@@ -88,7 +89,9 @@ pub fn Worker.feel_bump(edit self) {
 pub fn Worker.feel_elbow(edit self) {
   claim @temper() > old @temper()
 
-  @points += elbow_points * @cook.bump_percent / 100
+  rise = elbow_points * @cook.bump_percent / 100
+  @points += rise
+  @elbow_grains += rise * grains_per_point
 }
 
 pub fn Worker.run_into(edit self, other: Cook) {
@@ -101,11 +104,19 @@ pub fn Worker.step_to(edit self, tile: Tile) {
   @blocked_by = none
 }
 
-// Both parts of the temper shrink in proportion.
+// All the parts of the temper shrink in proportion.
 fn Worker.calm_down(edit self, relief: Size) {
   after = max(@points - relief, 0)
   @heat_grains = if after == 0 { 0 } else { @heat_grains * after / @points }
+  @elbow_grains = if after == 0 { 0 } else { @elbow_grains * after / @points }
   @points = after
+}
+
+// The heat is weighed against the other two parts together.
+fn Worker.main_grievance(self) -> Grievance {
+  bump_grains = @points * grains_per_point - @heat_grains - @elbow_grains
+  if @heat_grains >= bump_grains + @elbow_grains { return :heat }
+  if @elbow_grains > bump_grains { :crowding } else { :collisions }
 }
 
 // Drops any job, which another cook of that station can then pick up.
@@ -113,7 +124,7 @@ pub fn Worker.storm_off(edit self) {
   claim @is_cooling_off()
 
   @task = :storming
-  @grievance = if 2 * @heat_grains < @points * grains_per_point { :collisions } else { :heat }
+  @grievance = @main_grievance()
   @blocked_by = none
 }
 
