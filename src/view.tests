@@ -830,3 +830,22 @@ test "the tip before a retry names that pair too, even once they've been separat
   expect tip_on(player.press("2c\rsrC{down}"))
     == "From the review: Give Bo and Cruz separate spots."
 }
+
+test "a stove whose pans are both cooking is blamed ahead of a cook who boiled over" {
+  var player = Player.new(17)
+  expect player.press("\rs").contains("☆ 3.8")
+  screen = player.select("T6's ribeye")
+  expect screen.contains("sat for 13m50:")
+  expect holdup_on(screen, 0) == "6m40 no pan was free at the oven"
+}
+
+test "that cook is still blamed while a pan's dish needs them" {
+  var player = Player.new(11)
+  expect player.press("\rs").contains("☆ 4.1")
+  screen = player.select("T3's risotto")
+  expect screen.contains("sat for 7m30:")
+  expect holdup_on(screen, 0) == "4m20 Bo was cooling off from the heat"
+  expect holdup_on(screen, 1) == "1m00 no pan was free at the range"
+  expect player.advice_for("T3's risotto")
+    == "Give Bo a cooler spot or more breaks, or put another cook on the range."
+}
