@@ -22,6 +22,10 @@ fn Service.neglected(self) -> Map<DishId, Holdup> {
   Map.of(waiting, id => (id, @why_neglected(@rail.dish(id))))
 }
 
+spec fn Service.is_cooking_on(self, id: DishId, stove: Station) -> Bool {
+  @has_pan(id, stove) and @rail.dish(id).stage() == :cooking
+}
+
 fn Service.why_neglected(self, food: Dish) -> Holdup {
   claim match result {
     :no_pan => food.done == 0 and @pans(food.item.stove).size >= pans_per_stove
@@ -42,6 +46,17 @@ fn Service.why_neglected(self, food: Dish) -> Holdup {
 
   // A break is never blamed for a dish that has no pan to start in.
   claim if result is :on_break(_) and food.done == 0 { @has_free_pan(food.item.stove) }
+
+  // Nobody's cooling off is blamed for an unstarted dish while two others are cooking on its stove.
+  claim if result is :cooling_off(_, _) | :on_break(_) and food.done == 0 {
+    every first: DishId {
+      every second: DishId {
+        if @is_cooking_on(first, food.item.stove) and @is_cooking_on(second, food.item.stove) {
+          first == second
+        }
+      }
+    }
+  }
 
   staff = @workers.filter(other => @setup.covers(other.cook, food.item.stove))
 

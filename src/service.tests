@@ -493,6 +493,9 @@ fn check_slips(before: Service, dealt: Service, after: Service) {
     staff = dealt.workers.filter(other => dealt.setup.covers(other.cook, stove))
     its_cook = dealt.workers.first_where(other => other.task == :dish(slip.id))?.cook
     lacks_pan = food.done == 0 and dealt.pans_taken(stove) == 2
+    cooking = dealt.rail.tickets.sum(
+      order => order.dishes.count(other => other.item.stove == stove and other.stage() == :cooking)
+    )
     match slip.holdup {
       :cooling_off(cook, _) | :on_break(cook) => {
         expect staff.first_where(other => other.is_cooling_off())?.cook == cook
@@ -504,8 +507,10 @@ fn check_slips(before: Service, dealt: Service, after: Service) {
 
         expect its_cook is none and staff.all(other => other.task != :idle or lacks_pan)
 
-        // A full stove gets the blame, unless a free pan wouldn't have helped.
-        expect not lacks_pan or staff.all(other => other.is_cooling_off())
+        // A full stove gets the blame, unless one of its pans needs a cook and they're all away.
+        if lacks_pan {
+          expect cooking < 2 and staff.all(other => other.is_cooling_off())
+        }
 
         // Even then, it comes before a break.
         if slip.holdup is :on_break(_) { expect not lacks_pan }
