@@ -20,6 +20,7 @@ None.
 11. An idle cook never waits behind a cook who's idle at their own spot when there's a way round
     such cooks.
 12. A break is never blamed for a tick in which the dish had no pan to start in.
+13. Nobody's cooling off is blamed for an unstarted dish while both of its stove's pans are cooking.
 
 ## Other rules
 - A night has 9 tables on Tuesday, rising to 14 on Saturday, seated from six to seven. Then a new week
@@ -56,10 +57,10 @@ None.
   lowest number. Within a table the longest goes first, and ties go in the ticket's order.
 - An older table holds nothing in reserve. If its dish isn't due to start, or has no free pan or no
   free cook, a younger table's may start. A cook never drops a job for an older table's dish.
-- When a dish gets no cook, the review blames a full stove first, unless all of that stove's cooks
-  are cooling off and the first of them by name boiled over. Next it blames the first cook who's
-  cooling off: for their break, or else for what made them boil over. If they're all busy, it names
-  the first who knows the stove, or else the first.
+- When a dish gets no cook, the review blames a full stove first, unless one of its pans' dishes needs
+  a cook when jobs are handed out, all of its cooks are cooling off, and the first of them by name
+  boiled over. Next it blames the first cook who's cooling off: for their break, or else for what made
+  them boil over. If they're all busy, it names the first who knows the stove, or else the first.
 - Boiling over is put down to heat if that made up at least half of the temper. Otherwise it's
   crowding if more came from sharing a tile than from bumps, or else collisions. All three parts
   settle in proportion.

@@ -37,8 +37,9 @@ Each of these holds for every kitchen and every set of orders, as long as the ga
   temper has reached your setting, and no dish on their stoves needs starting or plating within two
   minutes. Dishes that have a cook or can't get a pan don't count. The break lasts until the cook is
   completely calm.
-- **Blaming a break.** When the game works out why nobody was sent to start a dish, it blames a break
-  only if a pan was free. That service and the review then give that same reason is only tested.
+- **Blaming a cook who's away.** When the game works out why nobody was sent to start a dish, it
+  blames a break only if a pan was free, and nobody's cooling off if both pans were cooking. That
+  service and the review then give that same reason is only tested.
 - **Jobs.** A cook works only on dishes for the stoves that you gave them. No two cooks have the same
   dish, and nobody works on one that's ready.
 - **Older tables.** When jobs are handed out, no free cook is left idle, or sent to start a younger

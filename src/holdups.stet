@@ -59,10 +59,13 @@ fn Service.why_neglected(self, food: Dish) -> Holdup {
   }
 
   staff = @workers.filter(other => @setup.covers(other.cook, food.item.stove))
+  cooking = @pans(food.item.stove).filter(id => @rail.dish(id).stage() == :cooking)
+  prove every id: DishId { cooking.has(id) == @is_cooking_on(id, food.item.stove) }
 
-  // If the whole station is in the walk-in, a free pan wouldn't have helped. A full stove still
-  // comes before a break, which a cook may take just because the dish has no pan.
-  if @lacks_pan(food) and not staff.all(other => other.is_cooling_off()) { return :no_pan }
+  // A full stove comes first, unless one of its pans needs a cook and they're all in the walk-in.
+  // Even then it comes before a break, which a cook may take just because the dish has no pan.
+  is_stalled = cooking.size < pans_per_stove and staff.all(other => other.is_cooling_off())
+  if @lacks_pan(food) and not is_stalled { return :no_pan }
   if staff.first_where(other => other.is_cooling_off()) is some(absent) {
     if absent.is_on_break {
       return if @lacks_pan(food) { :no_pan } else { :on_break(absent.cook) }

@@ -533,7 +533,9 @@ fn check_slips(before: Service, dealt: Service, after: Service) {
       :no_pan => {
         expect food.stage() == :unstarted and after.worker_on(slip.id) is none
         expect lacks_pan
-          and (staff.any(other => not other.is_cooling_off()) or staff[0].is_on_break)
+          and (cooking == 2
+            or staff.any(other => not other.is_cooling_off())
+            or staff[0].is_on_break)
       }
       :unfamiliar(cook) => {
         expect its_cook == cook and food.stage() is :prepping | :plating
@@ -637,12 +639,17 @@ test "when all of a stove's cooks are busy, the one who's named is its first" {
 
 type Whereabouts = at_hand | on_break | boiled_over
 
-// Ada and Bo cover the grill, and have this many burgers cooking. Why doesn't another get a cook?
-fn grill_holdup(cooking: Size, ada: Whereabouts, bo: Whereabouts) -> Holdup {
+// Ada and Bo cover the grill, where this many burgers are cooking, and this many more are ready to
+// plate. Why doesn't another get a cook?
+fn grill_holdup(cooking: Size, to_plate: Size, ada: Whereabouts, bo: Whereabouts) -> Holdup {
   var kitchen = Setup.new()
   kitchen.toggle(:bo, :grill)
-  var service = rush(kitchen, List.filled(cooking, [:burger]))
+  var service = rush(kitchen, List.filled(cooking + to_plate, [:burger]))
   while service.rail.tickets.any(order => order.dishes[0].stage() != :cooking) { service.tick() }
+  for id in service.rail.unfinished()[..to_plate] {
+    while service.rail.dish(id).stage() == :cooking { service.rail.simmer(id, service.now) }
+  }
+
   for index, whereabouts in [ada, bo] {
     match whereabouts {
       :at_hand => {}
@@ -655,12 +662,18 @@ fn grill_holdup(cooking: Size, ada: Whereabouts, bo: Whereabouts) -> Holdup {
 }
 
 test grill_holdup {
-  1, :on_break, :boiled_over    => :on_break(:ada)
-  2, :on_break, :boiled_over    => :no_pan
-  2, :on_break, :at_hand        => :no_pan
-  2, :boiled_over, :at_hand     => :no_pan
-  2, :boiled_over, :on_break    => :cooling_off(:ada, :collisions)
-  2, :boiled_over, :boiled_over => :cooling_off(:ada, :collisions)
+  1, 0, :on_break, :boiled_over    => :on_break(:ada)
+  1, 0, :boiled_over, :boiled_over => :cooling_off(:ada, :collisions)
+  2, 0, :on_break, :boiled_over    => :no_pan
+  2, 0, :on_break, :at_hand        => :no_pan
+  2, 0, :boiled_over, :at_hand     => :no_pan
+  2, 0, :boiled_over, :on_break    => :no_pan
+  2, 0, :boiled_over, :boiled_over => :no_pan
+  1, 1, :on_break, :boiled_over    => :no_pan
+  1, 1, :boiled_over, :at_hand     => :no_pan
+  1, 1, :boiled_over, :on_break    => :cooling_off(:ada, :collisions)
+  1, 1, :boiled_over, :boiled_over => :cooling_off(:ada, :collisions)
+  0, 2, :boiled_over, :boiled_over => :cooling_off(:ada, :collisions)
 }
 
 // The limit moves if it can, and nothing else changes but the order that a raise makes room for.
@@ -790,7 +803,7 @@ test "with no spot moved and no breaks set, service goes as it was recorded" {
   expect nights.map(((story, _)) => story)
     == [1047279065, 1654190545, 3337362164, 1811535001, 2638272344, 2151410487]
   expect nights.map(((_, blame)) => blame)
-    == [2195920009, 2394054200, 440297367, 394596094, 3900689680, 3112508547]
+    == [2195920009, 2394054200, 440297367, 394596094, 3900689680, 3855615106]
 }
 
 test "so it does with spots and breaks" {
