@@ -849,3 +849,13 @@ test "that cook is still blamed while a pan's dish needs them" {
   expect player.advice_for("T3's risotto")
     == "Give Bo a cooler spot or more breaks, or put another cook on the range."
 }
+
+test "a cook who waits at 0° isn't sent to a cooler spot" {
+  var player = Player.new(18)
+  expect player.press("B{down}{down}{left}{left}{left}\rs").contains("☆ 3.4")
+  screen = player.select("T8's chicken")
+  expect screen.contains("sat for 13m00:")
+  expect holdup_on(screen, 0) == "5m10 Bo was cooling off from the heat"
+  expect player.advice_for("T8's chicken")
+    == "Give Bo more breaks, or put another cook on the range."
+}
