@@ -61,6 +61,27 @@ test oven_advice {
   :busy(:dot), 4, 2                     => "Start fewer orders at once."
 }
 
+fn with_spot(take kitchen: Setup, cook: Cook, spot: Tile) -> Setup {
+  kitchen.moved_spots[cook] = spot
+  kitchen
+}
+
+test "a cooler spot is advised just when the kitchen could open with one" {
+  set_time_limit(120s)
+  kitchen = Setup {
+    ..kitchens.scrambled(each(0..60)),
+    break_settings: [each(:no_breaks, :at_20); 4],
+  }
+
+  cook = kitchen.cooks_at(:oven)[0]
+  spots = floor.tiles.filter(tile => with_spot(kitchen, cook, tile).problem() is none)
+  coolest = spots.map(spot => kitchen.layout.heat(spot, station.stoves)).min()
+  for spot in spots {
+    tip = advice(:cooling_off(cook, :heat), :gratin, with_spot(kitchen, cook, spot), 5)
+    expect tip.contains("cooler spot") == (kitchen.layout.heat(spot, station.stoves) != coolest)
+  }
+}
+
 // Each cook waits in this column of the aisle, or has the night off with a spot in column 2.
 fn crowding_advice(blamed: Cook, columns: [Int?]) -> Text {
   var kitchen = kitchens.alone(blamed)
