@@ -21,6 +21,7 @@ None.
     such cooks.
 12. A break is never blamed for a tick in which the dish had no pan to start in.
 13. Nobody's cooling off is blamed for an unstarted dish while both of its stove's pans are cooking.
+14. The review never advises a cooler spot that doesn't exist.
 
 ## Other rules
 - A night has 9 tables on Tuesday, rising to 14 on Saturday, seated from six to seven. Then a new week
@@ -70,8 +71,9 @@ None.
   another cook if all four cover that stove, and fewer orders if the limit was never above 1 in that
   try. One table alone can't run a stove out of pans, or of four cooks, so there's always something
   left to advise.
-- The advice for a break is fewer breaks. For heat it's a cooler spot, or more breaks unless that
-  cook's setting that night was 20%.
+- The advice for a break is fewer breaks. For heat it's a cooler spot, if some floor tile that can be
+  reached from the walk-in is cooler than that cook's with every stove lit, or more breaks unless
+  their setting that night was 20%. With neither, and no cook to add, it's to spread the stoves apart.
 - The advice for crowding is just to give two cooks separate spots. Of the pairs of working cooks who
   share a spot, in order of name, it names the first that includes the blamed cook, or else the
   first. With no such pair, it's the advice for collisions.

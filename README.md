@@ -74,8 +74,9 @@ show it, is only tested. So are these, the first five after every tick of genera
   them with spots and breaks.
 - That a night ends at all, in any kitchen that's allowed to open.
 - That each holdup that's listed made that plate wait longer, and by how much.
-- That the review's advice, and the tip before a retry, ask only for a cook that you could add, or a
-  limit or breaks that you could set, given that try's kitchen and the limits that it ran at.
+- That the review's advice, and the tip before a retry, ask only for a cook that you could add, a
+  cooler spot that exists, or a limit or breaks that you could set, given that try's kitchen and the
+  limits that it ran at.
 - How many stars a table takes off, what each night's guests order, and that orders come in on time.
 
 The game also checks as it runs that every delay to a table has a holdup, that a cook can reach where

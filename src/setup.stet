@@ -79,6 +79,16 @@ pub fn Setup.pairs_sharing_a_spot(self) -> List<(Cook, Cook)> {
   pairs
 }
 
+// Whether a working cook could wait somewhere cooler, going by the heat with every stove lit.
+pub fn Setup.has_cooler_spot(self, cook: Cook) -> Bool {
+  spot = @waiting_spot(cook) else panic("a cook who has the night off has no spot")
+  walks = Routes.new(@layout)
+  floor.tiles.any(
+    tile => walks.find_distance(tile, :walk_in) is not none
+      and @layout.heat(tile, stoves) < @layout.heat(spot, stoves)
+  )
+}
+
 pub fn Setup.move_spot(edit self, cook: Cook, direction: Direction) {
   spot = @waiting_spot(cook) else return
   if @layout.next_floor(spot, direction) is some(tile) { @moved_spots[cook] = tile }
@@ -87,6 +97,8 @@ pub fn Setup.move_spot(edit self, cook: Cook, direction: Direction) {
 pub fn Setup.reset_spot(edit self, cook: Cook) { _ = @moved_spots.swap_remove(cook) }
 
 pub fn Setup.break_setting(self, cook: Cook) -> BreakSetting { @break_settings[Int(cook)] }
+
+pub fn Setup.can_add_breaks(self, cook: Cook) -> Bool { @break_setting(cook) != :at_20 }
 
 pub fn Setup.cycle_breaks(edit self, cook: Cook) {
   next = (Int(@break_setting(cook)) + 1) % BreakSetting.all.size

@@ -39,9 +39,16 @@ pub fn advice(holdup: Holdup, item: Item, kitchen: Setup, highest_limit: Limit) 
   can_start_fewer = highest_limit > 1
   or_add_cook = if can_add_cook { ", or put another cook on the {stove}" } else { "" }
   match holdup {
-    :cooling_off(cook, :heat) if kitchen.break_setting(cook) == :at_20 =>
-      "Give {cook.title} a cooler spot{or_add_cook}."
-    :cooling_off(cook, :heat) => "Give {cook.title} a cooler spot or more breaks{or_add_cook}."
+    :cooling_off(cook, :heat) => match (
+      kitchen.has_cooler_spot(cook),
+      kitchen.can_add_breaks(cook),
+    ) {
+      (true, true) => "Give {cook.title} a cooler spot or more breaks{or_add_cook}."
+      (true, false) => "Give {cook.title} a cooler spot{or_add_cook}."
+      (false, true) => "Give {cook.title} more breaks{or_add_cook}."
+      (false, false) if can_add_cook => "Put another cook on the {stove}."
+      (false, false) => "Spread the stoves farther apart."
+    }
     :cooling_off(cook, :crowding) if pair_to_separate(kitchen, cook) is some((first, second)) =>
       "Give {first.title} and {second.title} separate spots."
     :cooling_off(cook, :collisions | :crowding) => "Clear {cook.title}'s aisle{or_add_cook}."

@@ -3,7 +3,7 @@ import ./crew { Cook }
 import ./floor { Tile }
 import ./kitchens
 import ./night { Night }
-import ./setup { Limit }
+import ./setup { BreakSetting, Limit }
 import ./station
 
 test full {
@@ -80,6 +80,20 @@ test "a cooler spot is advised just when the kitchen could open with one" {
     tip = advice(:cooling_off(cook, :heat), :gratin, with_spot(kitchen, cook, spot), 5)
     expect tip.contains("cooler spot") == (kitchen.layout.heat(spot, station.stoves) != coolest)
   }
+}
+
+// Bo waits at 0°, and this many cooks cover the range.
+fn cool_spot_advice(breaks: BreakSetting, cooks: Size) -> Text {
+  var kitchen = Setup { ..Setup.new(), break_settings: [breaks; 4] }
+  for cook in Cook.all[..cooks] { kitchen.roster.add((cook, :range)) }
+  advice(:cooling_off(:bo, :heat), :salmon, with_spot(kitchen, :bo, Tile { x: 1, y: 3 }), 5)
+}
+
+test cool_spot_advice {
+  :at_40, 3 => "Give Bo more breaks, or put another cook on the range."
+  :at_40, 4 => "Give Bo more breaks."
+  :at_20, 3 => "Put another cook on the range."
+  :at_20, 4 => "Spread the stoves farther apart."
 }
 
 // Each cook waits in this column of the aisle, or has the night off with a spot in column 2.
