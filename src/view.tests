@@ -859,3 +859,18 @@ test "a cook who waits at 0° isn't sent to a cooler spot" {
   expect player.advice_for("T8's chicken")
     == "Give Bo more breaks, or put another cook on the range."
 }
+
+test "a long wait doesn't call for more orders if that table never waited for room" {
+  var player = Player.new(55)
+  screen = player.press("3a5bAtttBtttCtttDttt\rs")
+  expect summary_on(screen).starts_with("4.8 0 of 26 plates cold")
+  expect waits_on(screen).words().get(4) == "27m"
+  expect screen.lines()[10].trim() == "But some tables waited too long."
+}
+
+test "a long wait for room does call for more orders" {
+  var player = Player.new(11)
+  screen = player.press("2d3a5b----\rs")
+  expect summary_on(screen) == "3.6 0 of 22 plates cold · 49 collisions · 6 trips to the walk-in"
+  expect screen.contains("But some tables waited too long. Try starting more orders at once.")
+}
