@@ -1,5 +1,6 @@
 // A Session runs the view with no terminal.
 
+import random
 import ./dish
 import ./review
 import ./service
@@ -873,4 +874,35 @@ test "a long wait for room does call for more orders" {
   screen = player.press("2d3a5b----\rs")
   expect summary_on(screen) == "3.6 0 of 22 plates cold · 49 collisions · 6 trips to the walk-in"
   expect screen.contains("But some tables waited too long. Try starting more orders at once.")
+}
+
+test "whatever the orders and limits, more are advised just when a slow table waited for room" {
+  set_time_limit(120s)
+  var rng = random.new(u64(each(0..100))), player = Player.new()
+  player.app.organize(:limit(rng.between(-4, 5)))
+
+  // A table that orders one dish can't get a cold plate.
+  gap = rng.below(20)
+  player.app.open(List.filled_by(rng.between(4, 14), number => night.Order {
+    at: number * gap,
+    items: [dish.Item.all[rng.below(dish.Item.all.size)]],
+  }))
+
+  var held = Set<Size>()
+  while player.app.phase is :serving(_) {
+    while rng.chance(0.02) {
+      player.app.change_limit(if rng.chance(0.5) { 1 } else { -1 })
+    }
+
+    rail = player.dinner().rail
+    for number, order in rail.tickets {
+      if order.status == :queued and rail.limit < 10 { held.add(number) }
+    }
+
+    player.app.tick()
+  }
+
+  visits = player.report().visits
+  expect player.screen().contains("waited too long.") == visits.any(visit => visit.wait > 150)
+  expect player.screen().contains("more orders") == held.any(number => visits[number].wait > 150)
 }
