@@ -69,16 +69,16 @@ None.
   pass. If its own holdups used up some of that lead, the latest of those ticks are the ones listed.
 - A cold plate's advice is for its main holdup, and the stove of the dish that slipped. It leaves out
   another cook if all four cover that stove, and fewer orders if the limit was never above 1 in that
-  try. One table alone can't run a stove out of pans, or of four cooks, so there's always something
-  left to advise.
+  try, even between ticks. One table alone can't run a stove out of pans, or of four cooks, so
+  there's always something left to advise.
 - The advice for a break is fewer breaks. For heat it's a cooler spot, if some floor tile that can be
   reached from the walk-in is cooler than that cook's with every stove lit, or more breaks unless
   their setting that night was 20%. With neither, and no cook to add, it's to spread the stoves apart.
 - The advice for crowding is just to give two cooks separate spots. Of the pairs of working cooks who
   share a spot, in order of name, it names the first that includes the blamed cook, or else the
   first. With no such pair, it's the advice for collisions.
- wait and no cold plate, the review suggests more orders at once, unless
-  the limit was never below 10 in that try. Here and above, a limit counts even if no tick ran at it.
+- After a night with no cold plate, the review suggests more orders at once only if a table that
+  waited too long spent at least one tick waiting for room, at a limit below 10.
 - The tip before a retry is the advice that the last finished try gave for the most plates. It goes
   by that try's kitchen and limits, so it doesn't change as you rearrange.
 - The chef plans as if nothing will go wrong, so waiting for a pan or a cook shows up as a slip.

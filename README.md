@@ -50,8 +50,8 @@ Each of these holds for every kitchen and every set of orders, as long as the ga
   it, even just after a raise, and the oldest is started first.
 - **Changing the limit.** During service, a change takes effect just when it leaves the limit from 1
   to 10, and no lower than the orders already started. It takes no time, undoes no work, and leaves
-  the limit that you opened with alone. No tick changes the limit. The lowest and highest that it has
-  been in that try are kept for the review.
+  the limit that you opened with alone. No tick changes the limit. The highest that it has been in
+  that try is kept for the review.
 - **Cold plates.** The review lists just the plates that waited for over three minutes. A plate's
   holdups add up to exactly its wait, and each was recorded for its table during service.
 - **The rating.** It's the average of the tables' stars, rounded down to a tenth. It's 5.0 just when
@@ -77,6 +77,8 @@ show it, is only tested. So are these, the first five after every tick of genera
 - That the review's advice, and the tip before a retry, ask only for a cook that you could add, a
   cooler spot that exists, or a limit or breaks that you could set, given that try's kitchen and the
   limits that it ran at.
+- That more orders are advised only if a table that waited too long had to wait for room, and
+  separate spots only for two cooks who share one.
 - How many stars a table takes off, what each night's guests order, and that orders come in on time.
 
 The game also checks as it runs that every delay to a table has a holdup, that a cook can reach where

@@ -7,13 +7,12 @@ import ./floor
 
 pub type Rail {
   pub readonly limit: Limit,
-  // The least and the most that the limit has been.
-  pub readonly lowest_limit: Limit,
+  // The most that the limit has been.
   pub readonly highest_limit: Limit,
   pub readonly tickets: List<Ticket> = [],
 }
   claim @tickets.count(each_ticket => each_ticket.is_open()) <= @limit
-  claim @lowest_limit <= @limit <= @highest_limit
+  claim @limit <= @highest_limit
   // Orders are started oldest first.
   claim every number, order in @tickets {
     every later in number..@tickets.size {
@@ -21,7 +20,7 @@ pub type Rail {
     }
   }
 
-pub fn Rail.new(limit: Limit) -> Rail { Rail { limit, lowest_limit: limit, highest_limit: limit } }
+pub fn Rail.new(limit: Limit) -> Rail { Rail { limit, highest_limit: limit } }
 
 pub fn Rail.dish(self, id: DishId) -> Dish { @tickets[id.ticket].dishes[id.dish] }
 
@@ -34,9 +33,7 @@ pub spec fn Rail.needs(self, id: DishId) -> Bool {
 }
 
 pub spec fn Rail.has_limits_of(self, other: Rail) -> Bool {
-  @limit == other.limit
-    and @lowest_limit == other.lowest_limit
-    and @highest_limit == other.highest_limit
+  @limit == other.limit and @highest_limit == other.highest_limit
 }
 
 pub fn Rail.open_count(self) -> Size { @tickets.count(each_ticket => each_ticket.is_open()) }
@@ -80,7 +77,6 @@ pub fn Rail.change_limit(edit self, change: Int) {
   if limit < @open_count() { return }
 
   @limit = limit
-  @lowest_limit = min(@lowest_limit, limit)
   @highest_limit = max(@highest_limit, limit)
 }
 

@@ -23,7 +23,13 @@ pub data Cause { item: Item, holdup: Holdup, ticks: Int, from: Int }
 // `sat` is its wait on the pass. The causes add up to that, and the largest comes first.
 pub data ColdPlate { ticket: Size, item: Item, ready_at: Int, sat: Int, causes: List<Cause> }
 
-pub data Visit { wait: Int, plates: Size, cold_plates: List<ColdPlate> }
+// `was_held_by_limit` says that a higher limit would have let the order start sooner.
+pub data Visit {
+  wait: Int,
+  was_held_by_limit: Bool = false,
+  plates: Size,
+  cold_plates: List<ColdPlate>,
+}
 
 pub fn Visit.stars(self) -> Int {
   claim 1 <= result <= 5
@@ -78,7 +84,12 @@ pub fn visit(dinner: Service, number: Size) -> Visit? {
     ColdPlate { ticket: number, item, ready_at: plate.at, sat, causes: causes(order, slips, sat) }
   })
 
-  Visit { wait: served_at - order.ordered_at, plates: order.plates.size, cold_plates }
+  Visit {
+    wait: served_at - order.ordered_at,
+    was_held_by_limit: dinner.held_by_limit.has(number),
+    plates: order.plates.size,
+    cold_plates,
+  }
 }
 
 // A dish begins in step with its table, and gets a tick ahead at each of these `slips`. So a plate
@@ -109,10 +120,9 @@ fn causes(order: Ticket, slips: [Slip], sat: Int) -> List<Cause> {
   found.sorted_by(cause => -cause.ticks)
 }
 
-// The advice has to fit `setup`, the kitchen that ran that night, and the limits that it ran at.
+// The advice has to fit `setup`, the kitchen that ran that night, and its highest limit.
 pub data Review {
   setup: Setup,
-  lowest_limit: Limit,
   highest_limit: Limit,
   visits: List<Visit>,
   trips: Size,
@@ -123,7 +133,6 @@ pub data Review {
 pub fn Review.new(dinner: Service) -> Review {
   require dinner.is_over()
   claim identical(result.setup, dinner.setup)
-  claim result.lowest_limit == dinner.rail.lowest_limit
   claim result.highest_limit == dinner.rail.highest_limit
   claim result.visits.size == dinner.orders.size
   claim every number, served in result.visits { visit(dinner, number) == served }
@@ -134,7 +143,6 @@ pub fn Review.new(dinner: Service) -> Review {
   )
   Review {
     setup: dinner.setup,
-    lowest_limit: dinner.rail.lowest_limit,
     highest_limit: dinner.rail.highest_limit,
     visits,
     trips: dinner.trips.size,

@@ -18,7 +18,6 @@ fn rating_for(waits: [Int]) -> Int {
   visits = waits.map(wait => visit_of(wait, 0))
   Review {
     setup: Setup.new(),
-    lowest_limit: 5,
     highest_limit: 5,
     visits,
     trips: 0,

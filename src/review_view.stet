@@ -3,7 +3,6 @@ import extra/tui { Frame, Run, Style }
 import ./night { clock_text, span_text }
 import ./paint { faint, strong }
 import ./review { ColdPlate, Review }
-import ./setup { max_limit }
 import ./wording
 
 const tables_row = 4
@@ -20,8 +19,10 @@ pub fn draw(edit frame: Frame, report: Review, selected: Size, previous: Int?) {
   plates = report.cold_plates()
   if plates.is_empty() {
     frame.put(1, list_row, "Not one cold plate. Everything was hot at once.", paint.good)
-    if report.visits.any(visit => visit.wait > review.patience) {
-      tip = if report.lowest_limit < max_limit { " Try starting more orders at once." } else { "" }
+    slow = report.visits.filter(visit => visit.wait > review.patience)
+    if not slow.is_empty() {
+      was_held = slow.any(visit => visit.was_held_by_limit)
+      tip = if was_held { " Try starting more orders at once." } else { "" }
       frame.put(1, list_row + 1, "But some tables waited too long.{tip}", paint.warning)
     }
   } else {

@@ -1,5 +1,6 @@
 // These reviews are written by hand, so that the screens don't depend on the game's balance.
 import ./review { Cause, Visit }
+import ./setup
 
 fn lines_of(report: Review, selected: Size, previous: Int?) -> List<Text> {
   var frame = Frame.new((80, 24))
@@ -28,15 +29,7 @@ fn rough_night() -> Review {
     Visit { wait: 175, plates: 4, cold_plates: [] },
   ]
 
-  Review {
-    setup: setup.Setup.new(),
-    lowest_limit: 5,
-    highest_limit: 5,
-    visits,
-    trips: 1,
-    breaks: 0,
-    collisions: [],
-  }
+  Review { setup: setup.Setup.new(), highest_limit: 5, visits, trips: 1, breaks: 0, collisions: [] }
 }
 
 test "the summary has the rating, and each table's stars and wait" {
@@ -69,7 +62,6 @@ test "a night with no cold plate is flawless only if nobody waited too long" {
   lines = lines_of(
     Review {
       setup: setup.Setup.new(),
-      lowest_limit: 5,
       highest_limit: 5,
       visits,
       trips: 0,

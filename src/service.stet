@@ -8,7 +8,7 @@ import ./floor { Tile }
 import ./night { Order }
 import ./rail { Rail }
 import ./routes { Place, Routes }
-import ./setup { Setup }
+import ./setup { Setup, max_limit }
 import ./station { Station, pans_per_stove, stoves }
 import ./ticket { Ticket, is_planned }
 import ./worker { Grievance, Worker }
@@ -29,6 +29,8 @@ pub type Service {
   pub readonly breaks: List<Break> = [],
   // Where each collision happened.
   pub readonly collisions: List<Tile> = [],
+  // The tables that have spent a tick waiting for room, at a limit that could have been higher.
+  pub readonly held_by_limit: Set<Size> = Set(),
 }
   // Each ticket holds just what its table ordered.
   claim @rail.tickets.size <= @orders.size
@@ -77,7 +79,7 @@ pub fn Service.new(take setup: Setup, take orders: List<Order>) -> Service {
 
   claim if succeeds { result.is_between_ticks() }
   claim if succeeds {
-    result.rail.lowest_limit == result.rail.limit == result.rail.highest_limit == result.setup.limit
+    result.rail.limit == result.rail.highest_limit == result.setup.limit
   }
 
   if setup.problem() is some(problem) { fail problem }
@@ -148,6 +150,7 @@ pub fn Service.tick(edit self) {
     }
   }
 
+  @record_queue()
   @hand_out_jobs()
   @offer_break()
   spec dealt = self
@@ -190,7 +193,6 @@ pub fn Service.change_limit(edit self, change: Int) {
   spec is_allowed =
     1 <= wanted <= 10 and (old @rail).tickets.count(order => order.status == :started) <= wanted
   claim @rail.limit == if is_allowed { wanted } else { old @rail.limit }
-  claim @rail.lowest_limit == min(old @rail.lowest_limit, @rail.limit)
   claim @rail.highest_limit == max(old @rail.highest_limit, @rail.limit)
 
   // No time passes, no cook is disturbed, and no started order is put back or loses any work.
@@ -203,6 +205,14 @@ pub fn Service.change_limit(edit self, change: Int) {
 
   @rail.change_limit(change)
   @call_orders()
+}
+
+fn Service.record_queue(edit self) {
+  if @rail.limit == max_limit { return }
+
+  for number, order in @rail.tickets {
+    if order.status == :queued { @held_by_limit.add(number) }
+  }
 }
 
 fn Service.simmer_pans(edit self) {

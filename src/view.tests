@@ -350,7 +350,7 @@ test "with a limit of 1, the review doesn't ask for fewer orders" {
 test "with a limit of 10, it doesn't ask for more" {
   var player = Player.new()
   _ = player.press("+++++")
-  player.rush(List.filled(6, [:chicken]))
+  player.rush(List.filled(12, [:chicken]))
   expect player.press("s").lines()[10].trim() == "But some tables waited too long."
 }
 
@@ -497,11 +497,11 @@ test "so it can when the limit is changed during service" {
   player.check_advice(each("]]]]]]]]]", "[[[[[[[[[", "][][[]"))
 }
 
-test "slow service calls for more orders just when the limit can be raised" {
+test "slow service calls for more orders just when orders queue at a limit that can be raised" {
   limit = each(1..=10)
   var player = Player.new()
   _ = player.press("----{"+".repeat(limit - 1)}")
-  player.rush(List.filled(6, [:chicken]))
+  player.rush(List.filled(12, [:chicken]))
   screen = player.press("s")
   expect screen.contains("But some tables waited too long.")
   expect screen.contains("Try starting more orders at once.") == (limit < 10)
@@ -770,19 +770,26 @@ test "a night that opened at 10 and was lowered calls for more orders" {
   expect screen.contains("But some tables waited too long. Try starting more orders at once.")
 }
 
-test "a limit counts toward the advice even if it's changed straight back" {
-  var low = Player.new(7), high = Player.new()
-  _ = low.press("----\r][s")
-  expect low.advice_for("T9's schnitzel")
+test "a limit counts toward advising fewer orders even if it's changed straight back" {
+  var player = Player.new(7)
+  _ = player.press("----\r][s")
+  expect player.advice_for("T9's schnitzel")
     == "Put another cook on the pots, or start fewer orders at once."
 
   // The next try starts afresh.
-  _ = low.press("r\r[s")
-  expect low.advice_for("T9's schnitzel") == "Put another cook on the pots."
+  _ = player.press("r\r[s")
+  expect player.advice_for("T9's schnitzel") == "Put another cook on the pots."
+}
 
-  _ = high.press("+++++")
-  high.rush(List.filled(6, [:chicken]))
-  expect high.press("[]s").contains("Try starting more orders at once.")
+test "it counts toward advising more only if a table waited at it for a tick" {
+  ticks = each(0, 1)
+  var player = Player.new()
+  _ = player.press("++++")
+  player.rush(List.filled(12, [:chicken]))
+  for _ in 0..ticks { player.app.tick() }
+  screen = player.press("]s")
+  expect screen.contains("But some tables waited too long.")
+  expect screen.contains("Try starting more orders at once.") == (ticks == 1)
 }
 
 test "idle cooks go round Cruz, and get back from the pass to their spots" {
