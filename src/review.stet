@@ -80,7 +80,10 @@ pub fn visit(dinner: Service, number: Size) -> Visit? {
   cold_plates = order.plates.filter(plate => is_cold(served_at - plate.at)).map(plate => {
     sat = served_at - plate.at
     slips = dinner.slips.filter(slip => slip.id.ticket == number and slip.ahead.has(plate.dish))
+
+    // Each cause begins with one of these slips, so it was recorded for this table.
     prove every slip in slips { dinner.slips.has(slip) and slip.id.ticket == number }
+
     item = order.dishes[plate.dish].item
     ColdPlate { ticket: number, item, ready_at: plate.at, sat, causes: causes(order, slips, sat) }
   })
