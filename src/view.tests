@@ -1,72 +1,11 @@
-// A Session runs the view with no terminal.
-
 import random
 import ./dish
-import ./review
-import ./service
+import ./player { Player, down, escape, left, right, up }
+import ./screens { holdup_on, orders_on, settings_on, summary_on, tile_on, tip_on, waits_on }
 import ./setup { Limit, Setup }
 import ./station { stoves }
 import ./kitchens
 import ./wording
-
-const up = "\x1b[A"
-const down = "\x1b[B"
-const escape = "\x1b"
-const right = "\x1b[C"
-const left = "\x1b[D"
-
-type Player { app: App, session: ui.Session }
-
-fn Player.new(seed: u64 = 1) -> Player {
-  Player { app: App.new(seed), session: ui.Session.new((80, 24)) }
-}
-
-fn Player.screen(edit self) -> Text {
-  frame = @session.render((edit provider) => with ui.View = edit provider { show(edit @app) })
-  frame.text()
-}
-
-// Returns the text on the screen after these keys are typed.
-fn Player.press(edit self, keys: Str) -> Text {
-  @session.send_keys(keys)
-  @screen()
-}
-
-// Lets real time pass, a normal tick at a time.
-fn Player.watch(edit self, ticks: Int) -> Text {
-  for _ in 0..ticks {
-    @session.advance(250ms)
-    _ = @screen()
-  }
-
-  @screen()
-}
-
-// Opens for these tables in place of tonight's, and they all order at once.
-fn Player.rush(edit self, tables: [List<dish.Item>]) {
-  @app.open(tables.map(items => night.Order { at: 0, items }))
-}
-
-fn Player.dinner(self) -> service.Service {
-  :serving(dinner) = @app.phase else panic("service isn't running")
-  dinner
-}
-
-fn Player.report(self) -> review.Review {
-  :reviewing(report) = @app.phase else panic("the night isn't over")
-  report
-}
-
-// Selects a cold plate, such as "T7's salmon", and returns the review's screen.
-fn Player.select(edit self, plate: Str) -> Text {
-  var screen = @press(up.repeat(@app.selected_plate))
-  for _ in @report().cold_plates() {
-    if screen.contains("{plate} was up at") { return screen }
-    screen = @press(down)
-  }
-
-  panic("{plate} wasn't cold")
-}
 
 test "keys pick, move and turn a station" {
   var player = Player.new()
@@ -314,9 +253,6 @@ test "a plate on the pass is shown as cold after three minutes, and is served th
   expect player.screen().contains("T3 served, 2 cold")
 }
 
-// Each table's wait, as the review shows it.
-fn waits_on(screen: Str) -> Text { screen.lines()[6].words().list()[1..].join(" ") }
-
 test "a table's quick last dish doesn't lose its turn to later tables" {
   var player = Player.new(7)
   screen = player.press("\rs")
@@ -334,9 +270,6 @@ test "a lone cook with a limit of 10 doesn't keep the first table waiting all ni
   expect waits_on(screen) == "23m 26m 28m 36m 44m 40m 48m 57m 66m"
   expect player.select("T1's ribeye").contains("sat for 10m10:")
 }
-
-// The advice that the review gives for a cold plate.
-fn Player.advice_for(edit self, plate: Str) -> Text { @select(plate).lines()[21].trim() }
 
 test "with a limit of 1, the review doesn't ask for fewer orders" {
   var player = Player.new(7)
@@ -368,15 +301,6 @@ test "it doesn't ask for a cook on a stove that has all four" {
   screen = player.press("{everyone_everywhere}\rs")
   expect screen.contains("☆ 2.8") and screen.contains("11 of 30 plates cold")
   expect player.advice_for("T7's chicken") == "Clear Ada's aisle."
-}
-
-// The tip beside the crew, with its lines joined.
-fn tip_on(screen: Str) -> Text {
-  rows = screen.lines()[paint.lower_row..22].map(line => line.char_list())
-  rows
-    .filter(row => row.size > paint.side_column)
-    .map(row => row[paint.side_column..].map(char => "{char}").join(""))
-    .join(" ")
 }
 
 test "the tip before a retry goes by the kitchen of the last try" {
@@ -507,12 +431,6 @@ test "slow service calls for more orders just when orders queue at a limit that 
   expect screen.contains("Try starting more orders at once.") == (limit < 10)
 }
 
-// The three rows of a tile on the plan.
-fn tile_on(screen: Str, x: Int, y: Int) -> List<Text> {
-  screen.lines()[2 + 3 * y..5 + 3 * y]
-    .map(line => Text(line.char_list()[1 + 5 * x..6 + 5 * x].map(char => "{char}").join("").trim()))
-}
-
 test "a capital picks a cook, whose keys are shown, and small initials then do nothing" {
   cook = each(Cook.all)
   var player = Player.new()
@@ -534,11 +452,6 @@ test "Ada's spot jumps the pillar, and she waits there" {
   expect player.select("T9's ribeye").contains("sat for 5m10:")
   expect player.advice_for("T9's ribeye")
     == "Give Dot a cooler spot or more breaks, or put another cook on the oven."
-}
-
-// The review's rating, and its line of counts.
-fn summary_on(screen: Str) -> Text {
-  "{screen.lines()[1].words().list()[1]} {screen.lines()[2].trim()}"
 }
 
 test "a spot that all four share shows each of them, with its heat and collisions" {
@@ -579,11 +492,6 @@ test "a spot that follows a stove into the wall is still shown, and can be moved
   expect player.app.setup.waiting_spot(:bo)?.fixture() == :wall
   expect tile_on(plan, 7, 4) == ["Range", "2 ▼", "@Bo"]
   expect tile_on(player.press("B{up}"), 7, 0)[0] == "@Bo"
-}
-
-// What the crew list says of each cook's breaks.
-fn settings_on(screen: Str) -> List<Text> {
-  screen.lines()[paint.lower_row..22].map(line => Text(line[32..41]))
 }
 
 test "t cycles the picked cook's breaks, and does nothing to a station" {
@@ -691,18 +599,6 @@ test "a cook on a break says so, and never looks furious, even at 80%" {
   }
 }
 
-// Watches service until the clock first shows this time, and pauses it there.
-fn Player.pause_at(edit self, time: Str) -> Text {
-  while not @screen().lines()[0].contains(time) { @app.tick() }
-  @press(" ")
-}
-
-// The heading over the orders.
-fn orders_on(screen: Str) -> Text {
-  (_, rest) = screen.lines()[1].cut_text("ORDERS")
-  "ORDERS{(rest else panic("service isn't shown")).trim_end()}"
-}
-
 test "] starts the oldest waiting order right then, and a retry goes back to the opening limit" {
   var player = Player.new(7)
   _ = player.press("----\r")
@@ -803,14 +699,6 @@ test "idle cooks go round Cruz, and get back from the pass to their spots" {
   screen = player.press("s")
   expect summary_on(screen) == "3.2 9 of 26 plates cold · 82 collisions · 9 trips to the walk-in"
   expect waits_on(screen) == "9m 13m 16m 21m 29m 18m 16m 28m 18m"
-}
-
-// One of the selected plate's holdups, without its dish or the time that it began. The main one
-// is 0.
-fn holdup_on(screen: Str, rank: Size) -> Text {
-  line = screen.lines()[17 + rank].trim()
-  reason = line.cut_text("slipped: ").1 else panic("there's no such holdup")
-  "{line.cut(' ').0} {reason.cut_text(" (").0}"
 }
 
 test "a cook who boils over from sharing a spot is blamed for crowding" {
