@@ -1,11 +1,14 @@
 // Plays the game by its keys, for the tests of every screen.
 import extra/term_ui as ui
 import ./app { App }
+import ./crew { Cook }
 import ./dish
 import ./night
 import ./review
+import ./screens { advice_on, title_on }
 import ./service
 import ./view
+import ./worker { Worker }
 
 pub const up = "\x1b[A"
 pub const down = "\x1b[B"
@@ -31,6 +34,13 @@ pub fn Player.press(edit self, keys: Str) -> Text {
   @screen()
 }
 
+// Opens the help, and returns its words on one line.
+pub fn Player.read_help(edit self) -> Text { @press("?").words().list().join(" ") }
+
+pub fn Player.go_to_saturday(edit self) {
+  while @app.tonight.day != :saturday { @app.next_night() }
+}
+
 // Opens for these tables in place of tonight's, and they all order at once.
 pub fn Player.rush(edit self, tables: [List<dish.Item>]) {
   @app.open(tables.map(items => night.Order { at: 0, items }))
@@ -48,13 +58,17 @@ pub fn Player.watch(edit self, ticks: Int) -> Text {
 
 // Watches service until the clock first shows this time, and pauses it there.
 pub fn Player.pause_at(edit self, time: Str) -> Text {
-  while not @screen().lines()[0].contains(time) { @app.tick() }
+  while not title_on(@screen()).ends_with(time) { @app.tick() }
   @press(" ")
 }
 
 pub fn Player.dinner(self) -> service.Service {
   :serving(dinner) = @app.phase else panic("service isn't running")
   dinner
+}
+
+pub fn Player.worker(self, cook: Cook) -> Worker {
+  @dinner().workers.first_where(other => other.cook == cook) else panic("{cook} has the night off")
 }
 
 pub fn Player.report(self) -> review.Review {
@@ -74,4 +88,4 @@ pub fn Player.select(edit self, plate: Str) -> Text {
 }
 
 // The advice that the review gives for a cold plate.
-pub fn Player.advice_for(edit self, plate: Str) -> Text { @select(plate).lines()[21].trim() }
+pub fn Player.advice_for(edit self, plate: Str) -> Text { advice_on(@select(plate)) }

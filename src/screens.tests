@@ -1,30 +1,47 @@
 // Reads the parts of a screen's text, so that no test has to know where they're drawn.
+import ./crew { Cook }
 import ./paint
 
-// The three rows of a tile on the plan.
+fn columns_of(line: Str, from: Size, to: Size) -> Text {
+  line.pad_end(to).char_list()[from..to].map(char => "{char}").join("").trim()
+}
+
+// The rows below the kitchen, which have the crew on the left.
+fn lower_rows(screen: Str) -> List<Str> { screen.lines()[paint.lower_row..22] }
+
+pub fn title_on(screen: Str) -> Text { columns_of(screen.lines()[0], 23, paint.screen_columns) }
+
+pub fn keys_on(screen: Str) -> Text { screen.lines()[23].trim() }
+
+// The three rows of one of the kitchen's tiles.
 pub fn tile_on(screen: Str, x: Int, y: Int) -> List<Text> {
-  screen.lines()[2 + 3 * y..5 + 3 * y]
-    .map(line => Text(line.char_list()[1 + 5 * x..6 + 5 * x].map(char => "{char}").join("").trim()))
+  screen.lines()[2 + 3 * y..5 + 3 * y].map(line => columns_of(line, 1 + 5 * x, 6 + 5 * x))
 }
 
 // What the crew list says of each cook's breaks.
 pub fn settings_on(screen: Str) -> List<Text> {
-  screen.lines()[paint.lower_row..22].map(line => Text(line[32..41]))
+  lower_rows(screen).map(line => columns_of(line, 32, 41))
 }
 
 // The tip beside the crew, with its lines joined.
 pub fn tip_on(screen: Str) -> Text {
-  rows = screen.lines()[paint.lower_row..22].map(line => line.char_list())
-  rows
-    .filter(row => row.size > paint.side_column)
-    .map(row => row[paint.side_column..].map(char => "{char}").join(""))
-    .join(" ")
+  rows = lower_rows(screen).map(line => columns_of(line, paint.side_column, paint.screen_columns))
+  rows.join(" ").trim()
 }
 
 // The heading over the orders.
 pub fn orders_on(screen: Str) -> Text {
-  (_, rest) = screen.lines()[1].cut_text("ORDERS")
-  "ORDERS{(rest else panic("service isn't shown")).trim_end()}"
+  columns_of(screen.lines()[1], paint.side_column, paint.screen_columns)
+}
+
+// A cook's face, temper and activity, on a night when all four are at work.
+pub fn crew_row_on(screen: Str, cook: Cook) -> Text {
+  columns_of(lower_rows(screen)[Int(cook)], 0, paint.side_column)
+}
+
+// The row of the walk-in where a cook is drawn while they're inside it.
+pub fn walk_in_row_on(screen: Str, cook: Cook) -> Text {
+  columns_of(screen.lines()[3 + Int(cook)], 2, 11)
 }
 
 // The review's rating, and its line of counts.
@@ -35,6 +52,9 @@ pub fn summary_on(screen: Str) -> Text {
 // Each table's wait, as the review shows it.
 pub fn waits_on(screen: Str) -> Text { screen.lines()[6].words().list()[1..].join(" ") }
 
+// What the review says of long waits, after a night with no cold plate.
+pub fn slow_tables_on(screen: Str) -> Text { screen.lines()[10].trim() }
+
 // One of the selected plate's holdups, without its dish or the time that it began. The main one
 // is 0.
 pub fn holdup_on(screen: Str, rank: Size) -> Text {
@@ -42,3 +62,6 @@ pub fn holdup_on(screen: Str, rank: Size) -> Text {
   reason = line.cut_text("slipped: ").1 else panic("there's no such holdup")
   "{line.cut(' ').0} {reason.cut_text(" (").0}"
 }
+
+// The advice for the selected plate.
+pub fn advice_on(screen: Str) -> Text { screen.lines()[21].trim() }

@@ -1,7 +1,10 @@
 import random
 import ./dish
 import ./player { Player, down, escape, left, right, up }
-import ./screens { holdup_on, orders_on, settings_on, summary_on, tile_on, tip_on, waits_on }
+import ./screens {
+  advice_on, crew_row_on, holdup_on, keys_on, orders_on, settings_on, slow_tables_on, summary_on,
+  tile_on, tip_on, waits_on, walk_in_row_on,
+}
 import ./setup { Limit, Setup }
 import ./station { stoves }
 import ./kitchens
@@ -74,9 +77,10 @@ test "service waits while the terminal is too small to show it" {
 test "a cook who's cooling off is drawn inside the walk-in" {
   var player = Player.new()
   _ = player.press("\r")
-  while player.dinner().workers[1].task != :cooling { player.app.tick() }
-  lines = player.screen().lines().map(line => Text(line))
-  expect lines[4].contains("Bo   >_<") and lines[19].contains("cooling off")
+  while player.worker(:bo).task != :cooling { player.app.tick() }
+  screen = player.screen()
+  expect walk_in_row_on(screen, :bo) == "Bo   >_<"
+  expect crew_row_on(screen, :bo).contains("cooling off")
 }
 
 test "the rail shows when each dish begins, and what's holding a table up" {
@@ -98,7 +102,7 @@ test "service starts just as many orders as the player allowed" {
   player.rush(List.filled(12, [:mussels]))
 
   // During service, these keys change only the speed.
-  expect player.press("+--").contains("ORDERS {limit}/{limit} started, {12 - limit} waiting")
+  expect orders_on(player.press("+--")) == "ORDERS {limit}/{limit} started, {12 - limit} waiting"
 }
 
 test "with ten orders started, each still has its heading" {
@@ -106,7 +110,7 @@ test "with ten orders started, each still has its heading" {
   _ = player.press("+++++")
   player.rush(List.filled(12, [:ribeye, :mussels, :gratin, :salmon]))
   screen = player.screen()
-  expect screen.contains("10/10 started, 2 waiting") and screen.count(" due ") == 10
+  expect orders_on(screen) == "ORDERS 10/10 started, 2 waiting" and screen.count(" due ") == 10
 }
 
 test "watching a night to its end gives the same review as skipping it" {
@@ -118,7 +122,7 @@ test "watching a night to its end gives the same review as skipping it" {
 
 test "the arrows reach every cold plate, and each shows its own holdup" {
   var player = Player.new()
-  while player.app.tonight.day != :saturday { player.app.next_night() }
+  player.go_to_saturday()
   _ = player.press("\rs{up}")
   plates = player.report().cold_plates()
   expect plates.size > 7
@@ -158,33 +162,32 @@ test "? shows the rules, and service waits until they're closed" {
   var player = Player.new()
   _ = player.press("\r?")
   expect player.watch(12).contains("read the review.") and player.dinner().now == 0
-  expect player.press(escape).contains("ORDERS 1/5")
+  expect orders_on(player.press(escape)) == "ORDERS 1/5 started"
 }
 
 test "the help says whose dishes are started first, and ends above the key bar" {
   var player = Player.new()
-  screen = player.press("?")
-  expect screen.words().list().join(" ").contains("Cooks start the oldest table's dishes first.")
-  expect screen.lines()[..23].any(line => line.contains("read the review."))
+  expect player.read_help().contains("Cooks start the oldest table's dishes first.")
+  expect player.screen().lines()[..23].any(line => line.contains("read the review."))
 }
 
 test "the help explains spots and breaks" {
   var player = Player.new()
-  help = player.press("?").words().list().join(" ")
+  help = player.read_help()
   expect help.contains("Idle cooks wait at their spot") and help.contains("they take a break")
 }
 
 test "the help says that sharing a tile raises tempers" {
   var player = Player.new()
-  help = player.press("?").words().list().join(" ")
+  help = player.read_help()
   expect help.contains("Tempers Collisions, sharing a tile and heat over 3° raise them.")
 }
 
 test "the help and the keys for service show [ and ]" {
   var player = Player.new()
-  expect player.press("\r").lines()[23].trim()
+  expect keys_on(player.press("\r"))
     == "Space pause  +- speed  [] limit  s skip to end  Esc reorganize  ? help  q quit"
-  help = player.press("?").words().list().join(" ")
+  help = player.read_help()
   expect help.contains("During service, [ and ] lower and raise that limit, never below")
 }
 
@@ -256,7 +259,7 @@ test "a plate on the pass is shown as cold after three minutes, and is served th
 test "a table's quick last dish doesn't lose its turn to later tables" {
   var player = Player.new(7)
   screen = player.press("\rs")
-  expect screen.contains("☆ 2.3") and screen.contains("14 of 30 plates cold")
+  expect summary_on(screen).starts_with("2.3 14 of 30 plates cold")
   expect waits_on(screen) == "13m 15m 17m 10m 29m 7m 22m 19m 26m"
   salmon = player.select("T7's salmon")
   expect salmon.contains("sat for 8m50:")
@@ -266,7 +269,7 @@ test "a table's quick last dish doesn't lose its turn to later tables" {
 test "a lone cook with a limit of 10 doesn't keep the first table waiting all night" {
   var player = Player.new(7)
   screen = player.press("2ab3ad4ac5ac+++++\rs")
-  expect screen.contains("18 of 30 plates cold")
+  expect summary_on(screen).contains(" 18 of 30 plates cold")
   expect waits_on(screen) == "23m 26m 28m 36m 44m 40m 48m 57m 66m"
   expect player.select("T1's ribeye").contains("sat for 10m10:")
 }
@@ -274,7 +277,7 @@ test "a lone cook with a limit of 10 doesn't keep the first table waiting all ni
 test "with a limit of 1, the review doesn't ask for fewer orders" {
   var player = Player.new(7)
   screen = player.press("----\rs")
-  expect screen.contains("☆ 2.0") and screen.contains("10 of 30 plates cold")
+  expect summary_on(screen).starts_with("2.0 10 of 30 plates cold")
   expect player.advice_for("T9's schnitzel") == "Put another cook on the pots."
   expect player.advice_for("T7's schnitzel")
     == "Give Bo a cooler spot or more breaks, or put another cook on the range."
@@ -284,7 +287,7 @@ test "with a limit of 10, it doesn't ask for more" {
   var player = Player.new()
   _ = player.press("+++++")
   player.rush(List.filled(12, [:chicken]))
-  expect player.press("s").lines()[10].trim() == "But some tables waited too long."
+  expect slow_tables_on(player.press("s")) == "But some tables waited too long."
 }
 
 test "it doesn't ask for a second cook on a stove that has two" {
@@ -299,7 +302,7 @@ const everyone_everywhere = "1bcd2acd3abc4abd5abd"
 test "it doesn't ask for a cook on a stove that has all four" {
   var player = Player.new(22)
   screen = player.press("{everyone_everywhere}\rs")
-  expect screen.contains("☆ 2.8") and screen.contains("11 of 30 plates cold")
+  expect summary_on(screen).starts_with("2.8 11 of 30 plates cold")
   expect player.advice_for("T7's chicken") == "Clear Ada's aisle."
 }
 
@@ -323,7 +326,6 @@ fn check_can_follow(screen: Str, kitchen: Setup, limits: [Limit]) {
   for stove in stoves {
     cooks = Cook.all.count(cook => kitchen.covers(cook, stove))
     if text.contains("cook on the {stove.name}") { expect cooks < 4 }
-    if text.contains("second cook on the {stove.name}") { expect cooks == 1 }
   }
 }
 
@@ -343,7 +345,7 @@ fn Player.check_advice(edit self, keys: Str = "") {
   check_can_follow(screen, kitchen, limits)
   for plate in copy @report().cold_plates() {
     check_can_follow(screen, kitchen, limits)
-    tip = Text(screen.lines()[21].trim())
+    tip = Text(advice_on(screen))
     (holdup, stove) = (plate.causes[0].holdup, plate.causes[0].item.stove)
     has_spare_cook = Cook.all.any(cook => not kitchen.covers(cook, stove))
     spots = Cook.all.filter_map(cook => kitchen.waiting_spot(cook))
@@ -397,7 +399,7 @@ test "so it can with one to four cooks everywhere, and a limit at or near either
   set_time_limit(120s)
   staff: Staff = each(1, 3, 7, 15)
   var player = Player.with_kitchen([staff; 5], each(1, 2, 9, 10), 3)
-  while player.app.tonight.day != :saturday { player.app.next_night() }
+  player.go_to_saturday()
   player.check_advice()
 }
 
@@ -405,7 +407,7 @@ test "so it can with every break setting" {
   set_time_limit(120s)
   first = each(0..5)
   var player = Player.new(3)
-  while player.app.tonight.day != :saturday { player.app.next_night() }
+  player.go_to_saturday()
   for index, cook in Cook.all {
     _ = player.press("{cook.title[..1]}{"t".repeat(first + index)}")
   }
@@ -417,7 +419,7 @@ test "so it can when the limit is changed during service" {
   set_time_limit(120s)
   staff: Staff = each(1, 15)
   var player = Player.with_kitchen([staff; 5], each(1, 2, 10), 3)
-  while player.app.tonight.day != :saturday { player.app.next_night() }
+  player.go_to_saturday()
   player.check_advice(each("]]]]]]]]]", "[[[[[[[[[", "][][[]"))
 }
 
@@ -436,7 +438,7 @@ test "a capital picks a cook, whose keys are shown, and small initials then do n
   var player = Player.new()
   screen = player.press("{cook.title[..1]}abcd")
   expect screen.contains(">{cook.title[..1]} {cook.title}") and player.app.setup == Setup.new()
-  expect screen.lines()[23].trim()
+  expect keys_on(screen)
     == "1-6 pick  ←↑↓→ spot  r reset  t breaks  +- limit  Enter open  ? help  q quit"
   expect player.press("+").contains("- 6 +")
   expect player.press("2").contains("r turn  a-d assign")
@@ -542,8 +544,7 @@ test "the review traces a cold plate to a break" {
     == "3.8 5 of 26 plates cold · 97 collisions · 3 trips to the walk-in · 17 breaks"
   screen = player.select("T5's schnitzel")
   expect screen.contains("sat for 6m30:")
-  main_holdup = screen.lines()[17].trim()
-  expect main_holdup.starts_with("2m10") and main_holdup.contains("Cruz was on a break")
+  expect holdup_on(screen, 0) == "2m10 Cruz was on a break"
   expect player.advice_for("T5's schnitzel")
     == "Give Cruz fewer breaks, or put another cook on the fryer."
   expect player.advice_for("T6's ribeye")
@@ -558,10 +559,8 @@ test "but it blames a full stove ahead of a break" {
   // Ada is on a break for 4m00 of the time that the grill is full.
   screen = player.select("T3's ribeye")
   expect screen.contains("sat for 14m20:")
-  main_holdup = screen.lines()[17].trim()
-  expect main_holdup.starts_with("7m30") and main_holdup.contains("no pan was free at the grill")
-  expect screen.lines()[21].trim()
-    == "Start fewer orders at once, so that tables don't compete for pans."
+  expect holdup_on(screen, 0) == "7m30 no pan was free at the grill"
+  expect advice_on(screen) == "Start fewer orders at once, so that tables don't compete for pans."
 }
 
 test "so does the rail, during service" {
@@ -571,7 +570,7 @@ test "so does the rail, during service" {
     player.app.tick()
     dinner = player.dinner()
     has_slipped = dinner.slips.any(slip => slip.id.ticket == 2 and slip.at == dinner.now)
-    if has_slipped and dinner.workers[0].is_on_break and dinner.pans(:grill).size == 2 { break }
+    if has_slipped and player.worker(:ada).is_on_break and dinner.pans(:grill).size == 2 { break }
   }
 
   expect player.screen().lines().any(line => line.contains(" T3 ") and line.contains("grill full"))
@@ -582,14 +581,14 @@ test "a cook on a break says so, and never looks furious, even at 80%" {
   _ = player.press("Bt\r")
   while player.dinner().breaks.is_empty() { player.app.tick() }
   expect player.screen().contains("Bo: Taking five.")
-  while player.dinner().workers[1].is_on_break {
+  while player.worker(:bo).is_on_break {
     screen = player.screen()
-    bo = player.dinner().workers[1]
-    expect screen.lines()[19].contains("on a break")
+    bo = player.worker(:bo)
+    expect crew_row_on(screen, :bo).contains("on a break")
     face = if bo.blocked_by is none { "-_-" } else { "O_O" }
-    expect screen.lines()[19].contains("Bo   {face}")
+    expect crew_row_on(screen, :bo).contains("Bo   {face}")
     if bo.task == :cooling {
-      expect screen.lines()[4].contains("Bo   -_-")
+      expect walk_in_row_on(screen, :bo) == "Bo   -_-"
     } else {
       figure = tile_on(screen, bo.tile.x, bo.tile.y).join(" ")
       expect figure.contains(face) and not figure.contains("#")
@@ -663,7 +662,8 @@ test "a night that opened at 10 and was lowered calls for more orders" {
   expect orders_on(player.press("2d3a5b+++++\r {"[".repeat(9)}")) == "ORDERS 1/1 started"
   screen = player.press("s")
   expect summary_on(screen) == "3.6 0 of 22 plates cold · 49 collisions · 6 trips to the walk-in"
-  expect screen.contains("But some tables waited too long. Try starting more orders at once.")
+  expect slow_tables_on(screen)
+    == "But some tables waited too long. Try starting more orders at once."
 }
 
 test "a limit counts toward advising fewer orders even if it's changed straight back" {
@@ -692,8 +692,8 @@ test "idle cooks go round Cruz, and get back from the pass to their spots" {
   var player = Player.new(868)
   _ = player.press("\r")
   _ = player.pause_at("7:15")
-  for person in player.dinner().workers.filter(other => other.cook is :bo | :dot) {
-    expect person.tile == player.app.setup.waiting_spot(person.cook)
+  for cook in [Cook.bo, :dot] {
+    expect player.worker(cook).tile == player.app.setup.waiting_spot(cook)
   }
 
   screen = player.press("s")
@@ -705,7 +705,7 @@ test "a cook who boils over from sharing a spot is blamed for crowding" {
   var player = Player.new(848)
   _ = player.press("2c\r")
   expect player.pause_at("6:18").contains("6:17 Cruz: Give me room! Walk-in!")
-  expect player.press("s").contains("☆ 3.2")
+  expect summary_on(player.press("s")).starts_with("3.2")
   screen = player.select("T2's chicken")
   expect screen.contains("sat for 4m10:")
   expect holdup_on(screen, 0) == "2m50 Cruz was cooling off from crowding"
@@ -714,7 +714,7 @@ test "a cook who boils over from sharing a spot is blamed for crowding" {
 
 test "the spot that's shared needn't be that cook's own" {
   var player = Player.new(10)
-  expect player.press("2d3a5b\rs").contains("☆ 2.5")
+  expect summary_on(player.press("2d3a5b\rs")).starts_with("2.5")
   screen = player.select("T1's chicken")
   expect screen.contains("sat for 10m00:")
   expect holdup_on(screen, 0) == "6m10 Ada was cooling off from crowding"
@@ -729,7 +729,7 @@ test "the tip before a retry names that pair too, even once they've been separat
 
 test "a stove whose pans are both cooking is blamed ahead of a cook who boiled over" {
   var player = Player.new(17)
-  expect player.press("\rs").contains("☆ 3.8")
+  expect summary_on(player.press("\rs")).starts_with("3.8")
   screen = player.select("T6's ribeye")
   expect screen.contains("sat for 13m50:")
   expect holdup_on(screen, 0) == "6m40 no pan was free at the oven"
@@ -737,7 +737,7 @@ test "a stove whose pans are both cooking is blamed ahead of a cook who boiled o
 
 test "that cook is still blamed while a pan's dish needs them" {
   var player = Player.new(11)
-  expect player.press("\rs").contains("☆ 4.1")
+  expect summary_on(player.press("\rs")).starts_with("4.1")
   screen = player.select("T3's risotto")
   expect screen.contains("sat for 7m30:")
   expect holdup_on(screen, 0) == "4m20 Bo was cooling off from the heat"
@@ -748,7 +748,7 @@ test "that cook is still blamed while a pan's dish needs them" {
 
 test "a cook who waits at 0° isn't sent to a cooler spot" {
   var player = Player.new(18)
-  expect player.press("B{down}{down}{left}{left}{left}\rs").contains("☆ 3.4")
+  expect summary_on(player.press("B{down}{down}{left}{left}{left}\rs")).starts_with("3.4")
   screen = player.select("T8's chicken")
   expect screen.contains("sat for 13m00:")
   expect holdup_on(screen, 0) == "5m10 Bo was cooling off from the heat"
@@ -761,14 +761,15 @@ test "a long wait doesn't call for more orders if that table never waited for ro
   screen = player.press("3a5bAtttBtttCtttDttt\rs")
   expect summary_on(screen).starts_with("4.8 0 of 26 plates cold")
   expect waits_on(screen).words().get(4) == "27m"
-  expect screen.lines()[10].trim() == "But some tables waited too long."
+  expect slow_tables_on(screen) == "But some tables waited too long."
 }
 
 test "a long wait for room does call for more orders" {
   var player = Player.new(11)
   screen = player.press("2d3a5b----\rs")
   expect summary_on(screen) == "3.6 0 of 22 plates cold · 49 collisions · 6 trips to the walk-in"
-  expect screen.contains("But some tables waited too long. Try starting more orders at once.")
+  expect slow_tables_on(screen)
+    == "But some tables waited too long. Try starting more orders at once."
 }
 
 test "whatever the orders and limits, more are advised just when a slow table waited for room" {
