@@ -34,7 +34,7 @@ test "the screen says which station is walled in" {
   expect player.press("6{up}{up}{up}").contains("to the front of the oven")
 }
 
-test "+ and - change the limit" {
+test "+ and - change the limit before service" {
   var player = Player.new()
   expect player.press("+=").contains("- 7 +")
   expect player.press("---").contains("- 4 +")
@@ -283,14 +283,14 @@ test "with a limit of 1, the review doesn't ask for fewer orders" {
     == "Give Bo a cooler spot or more breaks, or put another cook on the range."
 }
 
-test "with a limit of 10, it doesn't ask for more" {
+test "with a limit of 10, the review doesn't ask for more orders" {
   var player = Player.new()
   _ = player.press("+++++")
   player.rush(List.filled(12, [:chicken]))
   expect slow_tables_on(player.press("s")) == "But some tables waited too long."
 }
 
-test "it doesn't ask for a second cook on a stove that has two" {
+test "the review asks for another cook on a stove that already has two" {
   var player = Player.new(10)
   _ = player.press("1d\rs")
   expect player.select("T7's chicken").contains("sat for 6m40:")
@@ -299,7 +299,7 @@ test "it doesn't ask for a second cook on a stove that has two" {
 
 const everyone_everywhere = "1bcd2acd3abc4abd5abd"
 
-test "it doesn't ask for a cook on a stove that has all four" {
+test "the review doesn't ask for another cook on a stove that has all four" {
   var player = Player.new(22)
   screen = player.press("{everyone_everywhere}\rs")
   expect summary_on(screen).starts_with("2.8 11 of 30 plates cold")
@@ -395,7 +395,7 @@ test "in any kitchen, the advice can be followed" (staffs: [Staff; 5], limit: Li
   player.check_advice()
 }
 
-test "so it can with one to four cooks everywhere, and a limit at or near either end" {
+test "the advice can be followed with one to four cooks everywhere, and a limit near either end" {
   set_time_limit(120s)
   staff: Staff = each(1, 3, 7, 15)
   var player = Player.with_kitchen([staff; 5], each(1, 2, 9, 10), 3)
@@ -403,7 +403,7 @@ test "so it can with one to four cooks everywhere, and a limit at or near either
   player.check_advice()
 }
 
-test "so it can with every break setting" {
+test "the advice can be followed with every break setting" {
   set_time_limit(120s)
   first = each(0..5)
   var player = Player.new(3)
@@ -415,7 +415,7 @@ test "so it can with every break setting" {
   player.check_advice()
 }
 
-test "so it can when the limit is changed during service" {
+test "the advice can be followed when the limit is changed during service" {
   set_time_limit(120s)
   staff: Staff = each(1, 15)
   var player = Player.with_kitchen([staff; 5], each(1, 2, 10), 3)
@@ -473,7 +473,7 @@ test "a covered spot is shown, and keeps the kitchen shut" {
   expect tile_on(screen, 6, 0) == ["Fryer", "4 ▼", "@Cruz"] and player.app.phase is :organizing
 }
 
-test "once it's reset, it's the front of the moved stove" {
+test "a covered spot that's reset goes to the front of the moved stove" {
   var player = Player.new(7)
   expect tile_on(player.press("{fryer_on_cruz}Cr"), 6, 1)[0] == "@Cruz"
   expect summary_on(player.press("\rs"))
@@ -551,7 +551,7 @@ test "the review traces a cold plate to a break" {
     == "Give Bo a cooler spot, or put another cook on the range."
 }
 
-test "but it blames a full stove ahead of a break" {
+test "the review blames a full stove ahead of a break" {
   var player = Player.new(30)
   expect summary_on(player.press("AtttBtttCtttDttt\rs"))
     == "2.6 11 of 30 plates cold · 74 collisions · 1 trip to the walk-in · 13 breaks"
@@ -563,7 +563,7 @@ test "but it blames a full stove ahead of a break" {
   expect advice_on(screen) == "Start fewer orders at once, so that tables don't compete for pans."
 }
 
-test "so does the rail, during service" {
+test "the rail blames a full stove ahead of a break" {
   var player = Player.new(30)
   _ = player.press("AtttBtttCtttDttt\r")
   loop {
@@ -677,7 +677,7 @@ test "a limit counts toward advising fewer orders even if it's changed straight 
   expect player.advice_for("T9's schnitzel") == "Put another cook on the pots."
 }
 
-test "it counts toward advising more only if a table waited at it for a tick" {
+test "a limit counts toward advising more orders only if a table waited at it for a tick" {
   ticks = each(0, 1)
   var player = Player.new()
   _ = player.press("++++")
@@ -712,7 +712,7 @@ test "a cook who boils over from sharing a spot is blamed for crowding" {
   expect player.advice_for("T2's chicken") == "Give Bo and Cruz separate spots."
 }
 
-test "the spot that's shared needn't be that cook's own" {
+test "the advice for crowding can name a shared spot that isn't the blamed cook's" {
   var player = Player.new(10)
   expect summary_on(player.press("2d3a5b\rs")).starts_with("2.5")
   screen = player.select("T1's chicken")
@@ -721,7 +721,7 @@ test "the spot that's shared needn't be that cook's own" {
   expect player.advice_for("T1's chicken") == "Give Bo and Dot separate spots."
 }
 
-test "the tip before a retry names that pair too, even once they've been separated" {
+test "the tip before a retry names two cooks who shared a spot, even once they've been separated" {
   var player = Player.new(9)
   expect tip_on(player.press("2c\rsrC{down}"))
     == "From the review: Give Bo and Cruz separate spots."
@@ -735,7 +735,7 @@ test "a stove whose pans are both cooking is blamed ahead of a cook who boiled o
   expect holdup_on(screen, 0) == "6m40 no pan was free at the oven"
 }
 
-test "that cook is still blamed while a pan's dish needs them" {
+test "a cook who boiled over is blamed ahead of a full stove while a pan's dish needs them" {
   var player = Player.new(11)
   expect summary_on(player.press("\rs")).starts_with("4.1")
   screen = player.select("T3's risotto")
