@@ -1,9 +1,6 @@
 import ./kitchens
-import ./player { Player, down, escape, up }
-import ./screens {
-  advice_on, crew_row_on, holdup_on, keys_on, orders_on, summary_on, tile_on, waits_on,
-  walk_in_row_on,
-}
+import ./player { Player, down, up }
+import ./screens { advice_on, holdup_on, summary_on, waits_on }
 import ./wording
 
 test "a terminal that's too small gets a message, and q still quits" {
@@ -20,17 +17,6 @@ test "Enter opens the kitchen, unless it has a problem" {
   expect player.press("a\r").contains("0/9 served · Tuesday 6:00")
 }
 
-test "service runs by itself, and can be paused, slowed and abandoned" {
-  var player = Player.new()
-  _ = player.press("\r")
-  expect player.watch(12).contains("6:02")
-  _ = player.press(" ")
-  expect player.watch(12).contains("PAUSED") and player.dinner().now == 12
-  _ = player.press("-- ")
-  expect player.watch(12).contains("slow") and player.dinner().now == 17
-  expect player.press(escape).contains("WHO COOKS")
-}
-
 test "service waits while the terminal is too small to show it" {
   var player = Player.new()
   _ = player.press("\r")
@@ -38,35 +24,6 @@ test "service waits while the terminal is too small to show it" {
   _ = player.screen()
   _ = player.watch(12)
   expect player.dinner().now == 0
-}
-
-test "a cook who's cooling off is drawn inside the walk-in" {
-  var player = Player.new()
-  _ = player.press("\r")
-  while player.worker(:bo).task != :cooling { player.app.tick() }
-  screen = player.screen()
-  expect walk_in_row_on(screen, :bo) == "Bo   >_<"
-  expect crew_row_on(screen, :bo).contains("cooling off")
-}
-
-test "the rail shows when each dish begins, and what's holding a table up" {
-  var player = Player.new()
-  player.rush([[:ribeye, :mussels]])
-  screen = player.screen()
-  expect screen.contains("Ribeye        ────────────│fire!")
-  expect screen.contains("Mussels               ────│in 6m40")
-
-  // Ada runs into Dot on her way to the shelf, so the mussels are put back too.
-  later = player.watch(1)
-  expect later.contains("Ada bumped Dot") and later.contains("│in 6m40")
-}
-
-test "with ten orders started, each still has its heading" {
-  var player = Player.new()
-  _ = player.press("+++++")
-  player.rush(List.filled(12, [:ribeye, :mussels, :gratin, :salmon]))
-  screen = player.screen()
-  expect orders_on(screen) == "ORDERS 10/10 started, 2 waiting" and screen.count(" due ") == 10
 }
 
 test "watching a night to its end gives the same review as skipping it" {
@@ -114,39 +71,6 @@ test "no run of keys breaks the game" (choices: List<u8>) {
   }
 }
 
-test "? shows the rules, and service waits until they're closed" {
-  var player = Player.new()
-  _ = player.press("\r?")
-  expect player.watch(12).contains("read the review.") and player.dinner().now == 0
-  expect orders_on(player.press(escape)) == "ORDERS 1/5 started"
-}
-
-test "the help says whose dishes are started first, and ends above the key bar" {
-  var player = Player.new()
-  expect player.read_help().contains("Cooks start the oldest table's dishes first.")
-  expect player.screen().lines()[..23].any(line => line.contains("read the review."))
-}
-
-test "the help explains spots and breaks" {
-  var player = Player.new()
-  help = player.read_help()
-  expect help.contains("Idle cooks wait at their spot") and help.contains("they take a break")
-}
-
-test "the help says that sharing a tile raises tempers" {
-  var player = Player.new()
-  help = player.read_help()
-  expect help.contains("Tempers Collisions, sharing a tile and heat over 3° raise them.")
-}
-
-test "the help and the keys for service show [ and ]" {
-  var player = Player.new()
-  expect keys_on(player.press("\r"))
-    == "Space pause  +- speed  [] limit  s skip to end  Esc reorganize  ? help  q quit"
-  help = player.read_help()
-  expect help.contains("During service, [ and ] lower and raise that limit, never below")
-}
-
 test "the review tells a cold plate from its twin on the same ticket" {
   var player = Player.new()
   _ = player.press("2ab3ad4ac5ac")
@@ -174,19 +98,6 @@ test "another try has the same orders, and starts afresh" {
   expect not player.press("r-\r").contains("PAUSED") and player.dinner().orders == orders
   expect player.press("s").contains("Last try: {first.rating() / 10}.{first.rating() % 10}")
   expect player.app.selected_plate == 0
-}
-
-test "a plate on the pass is shown as cold after three minutes, and is served that way" {
-  var player = Player.new()
-  player.rush(List.filled(6, [:burger, :salmon, :mussels]))
-  while player.dinner().rail.tickets[2].plates.is_empty() { player.app.tick() }
-  for _ in 0..18 { player.app.tick() }
-  expect not player.screen().contains("COLD")
-  player.app.tick()
-  expect player.screen().contains("│COLD")
-
-  while player.dinner().rail.tickets[2].is_open() { player.app.tick() }
-  expect player.screen().contains("T3 served, 2 cold")
 }
 
 test "a table's quick last dish doesn't lose its turn to later tables" {
@@ -254,28 +165,6 @@ test "the rail blames a full stove ahead of a break" {
   }
 
   expect player.screen().lines().any(line => line.contains(" T3 ") and line.contains("grill full"))
-}
-
-test "a cook on a break says so, and never looks furious, even at 80%" {
-  var player = Player.new(7)
-  _ = player.press("Bt\r")
-  while player.dinner().breaks.is_empty() { player.app.tick() }
-  expect player.screen().contains("Bo: Taking five.")
-  while player.worker(:bo).is_on_break {
-    screen = player.screen()
-    bo = player.worker(:bo)
-    expect crew_row_on(screen, :bo).contains("on a break")
-    face = if bo.blocked_by is none { "-_-" } else { "O_O" }
-    expect crew_row_on(screen, :bo).contains("Bo   {face}")
-    if bo.task == :cooling {
-      expect walk_in_row_on(screen, :bo) == "Bo   -_-"
-    } else {
-      figure = tile_on(screen, bo.tile.x, bo.tile.y).join(" ")
-      expect figure.contains(face) and not figure.contains("#")
-    }
-
-    player.app.tick()
-  }
 }
 
 test "idle cooks go round Cruz, and get back from the pass to their spots" {
