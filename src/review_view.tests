@@ -1,4 +1,4 @@
-// These reviews are written by hand, so that the screens don't depend on the game's balance.
+import ./player { Player, down, up }
 import ./review { Cause, Visit }
 import ./setup
 
@@ -8,6 +8,7 @@ fn lines_of(report: Review, selected: Size, previous: Int?) -> List<Text> {
   frame.text().lines().map(line => Text(line.trim()))
 }
 
+// This is written by hand, so that its screen doesn't depend on the game's balance.
 fn rough_night() -> Review {
   salmon = ColdPlate {
     ticket: 1,
@@ -74,4 +75,23 @@ test "a night with no cold plate is flawless only if nobody waited too long" {
   expect lines[9] == "Not one cold plate. Everything was hot at once."
   expect lines[1].contains("5.0  A flawless service.") == (wait == 150)
   expect lines[10].contains("some tables waited too long") == (wait == 151)
+}
+
+test "the arrows reach every cold plate, and each shows its own holdup" {
+  var player = Player.new()
+  player.go_to_saturday()
+  _ = player.press("\rs{up}")
+  plates = player.report().cold_plates()
+  expect plates.size > 7
+
+  for index, plate in plates {
+    screen = player.screen()
+    expect screen.contains("T{plate.ticket + 1}'s {plate.item.name} was up at")
+    row = screen.lines().first_where(line => line.starts_with(">")) else panic("none is selected")
+    expect row.contains(wording.full(plate.causes[0].holdup, plate.causes[0].item))
+    expect screen.contains("{index + 1}/{plates.size}")
+    _ = player.press(down)
+  }
+
+  expect player.app.selected_plate == plates.size - 1
 }
