@@ -65,6 +65,24 @@ test "the advice for crowding can name a shared spot that isn't the blamed cook'
   expect player.advice_for("T1's chicken") == "Give Bo and Dot separate spots."
 }
 
+test "a cook who had to cross the kitchen calls for closer stations" {
+  var player = Player.new(3)
+  _ = player.press("\rs")
+  screen = player.select("T4's schnitzel")
+  expect screen.contains("sat for 3m10:")
+  expect holdup_on(screen, 0) == "1m30 Cruz had to cross the kitchen"
+  expect advice_on(screen) == "Bring Cruz's stations closer to each other, the shelf and the pass."
+}
+
+test "a cook who doesn't know the stove calls for one who does" {
+  var player = Player.new(11)
+  _ = player.press("2ab3ad4ac5ac\rs")
+  screen = player.select("T1's ribeye")
+  expect screen.contains("sat for 3m20:")
+  expect holdup_on(screen, 0) == "1m30 Ada doesn't know the range"
+  expect advice_on(screen) == "Leave the range to a cook who knows it."
+}
+
 // The advice for tables that waited too long.
 
 test "a long wait for room does call for more orders" {

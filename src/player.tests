@@ -56,9 +56,14 @@ pub fn Player.watch(edit self, ticks: Int) -> Text {
   @screen()
 }
 
-// Watches service until the clock first shows this time, and pauses it there.
-pub fn Player.pause_at(edit self, time: Str) -> Text {
+// Runs service until the clock first shows this time.
+pub fn Player.run_to(edit self, time: Str) -> Text {
   while not title_on(@screen()).ends_with(time) { @app.tick() }
+  @screen()
+}
+
+pub fn Player.pause_at(edit self, time: Str) -> Text {
+  _ = @run_to(time)
   @press(" ")
 }
 

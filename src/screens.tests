@@ -44,9 +44,20 @@ pub fn walk_in_row_on(screen: Str, cook: Cook) -> Text {
   columns_of(screen.lines()[3 + Int(cook)], 2, 11)
 }
 
+// A row for each table that has plates on the pass.
+pub fn pass_on(screen: Str) -> List<Text> {
+  rows = [1, 2, 3].flat_map(y => tile_on(screen, 7, y))
+  rows[1..].filter(row => not row.is_empty())
+}
+
 // The review's rating, and its line of counts.
 pub fn summary_on(screen: Str) -> Text {
   "{screen.lines()[1].words().list()[1]} {screen.lines()[2].trim()}"
+}
+
+// The words that follow the rating.
+pub fn headline_on(screen: Str) -> Text {
+  screen.lines()[1].cut_text("  ").1 else panic("the review isn't shown")
 }
 
 // Each table's wait, as the review shows it.
@@ -54,6 +65,11 @@ pub fn waits_on(screen: Str) -> Text { screen.lines()[6].words().list()[1..].joi
 
 // What the review says of long waits, after a night with no cold plate.
 pub fn slow_tables_on(screen: Str) -> Text { screen.lines()[10].trim() }
+
+// A row of the list of cold plates, with one space between its words. The top one is 0.
+pub fn listed_plate_on(screen: Str, row: Size) -> Text {
+  screen.lines()[9 + row].words().list().join(" ")
+}
 
 // One of the selected plate's holdups, without its dish or the time that it began. The main one
 // is 0.

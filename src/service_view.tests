@@ -1,6 +1,6 @@
 // What's shown during service: its pace, the cooks, the rail and the pass.
 import ./player { Player, escape }
-import ./screens { crew_row_on, orders_on, tile_on, walk_in_row_on }
+import ./screens { crew_row_on, orders_on, pass_on, tile_on, title_on, walk_in_row_on }
 
 test "service runs by itself, and can be paused, slowed and abandoned" {
   var player = Player.new()
@@ -11,6 +11,28 @@ test "service runs by itself, and can be paused, slowed and abandoned" {
   _ = player.press("-- ")
   expect player.watch(12).contains("slow") and player.dinner().now == 17
   expect player.press(escape).contains("WHO COOKS")
+}
+
+test "+, = and - change the speed, which stops at either end" {
+  var player = Player.new()
+  expect title_on(player.press("\r")).starts_with("normal ·")
+  speeds =
+    ["+", "=", "+", "-", "-", "-", "-"].map(key => Text(title_on(player.press(key)).cut(' ').0))
+  expect speeds == ["fast", "frantic", "frantic", "fast", "normal", "slow", "slow"]
+}
+
+test "service shows a cook storming off, a pan to plate, the plates on the pass and a bump" {
+  var player = Player.new(7)
+  _ = player.press("\r")
+  storm = player.run_to("6:16")
+  expect crew_row_on(storm, :ada) == "Ada  >#< ■■■■■■■■■■ storming off"
+  expect tile_on(storm, 3, 0)[..2] == ["Grill", "(2!)"] and pass_on(storm) == ["2 ●"]
+  expect pass_on(player.run_to("6:20")).has("2 *●")
+
+  bump = player.run_to("6:23")
+  tile = player.worker(:bo).tile
+  expect tile_on(bump, tile.x, tile.y) == ["BUMP!", "O_O%", "Bo"]
+  expect crew_row_on(bump, :bo).ends_with("fetching risotto")
 }
 
 test "a cook who's cooling off is drawn inside the walk-in" {

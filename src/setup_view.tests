@@ -28,6 +28,16 @@ test "the screen says which station is walled in" {
   expect player.press("6{up}{up}{up}").contains("to the front of the oven")
 }
 
+test "a wall of stoves that shuts off the pass keeps the kitchen shut" {
+  var player = Player.new()
+  wall = "4{down}{down}5{right}2{right}1{down}{right}{right}3{down.repeat(3)}{right.repeat(3)}"
+  expect player.press("{wall}2r4r5r")
+    .contains("You can't open yet: there's no way from the walk-in to the front of the pots.")
+  plan = player.press("r")
+  expect plan.contains("You can't open yet: there's no way through to the pass.")
+  expect player.press("\r") == plan and player.app.phase is :organizing
+}
+
 test "after a try, the plan shows its collisions and the review's advice" {
   var player = Player.new()
   expect not player.screen().contains("×")

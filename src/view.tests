@@ -1,5 +1,6 @@
 // The terminal's size, and going from one screen to the next.
-import ./player { Player, down }
+import ./player { Player, down, escape }
+import ./screens { headline_on, listed_plate_on, summary_on, tip_on, title_on }
 
 test "a terminal that's too small gets a message, and q still quits" {
   var player = Player.new()
@@ -16,6 +17,15 @@ test "service waits while the terminal is too small to show it" {
   _ = player.screen()
   _ = player.watch(12)
   expect player.dinner().now == 0
+}
+
+test "a larger terminal has the same screen in its middle" {
+  var player = Player.new()
+  small = player.screen()
+  player.session.resize((100, 30))
+  moved =
+    small.lines().map(line => if line.is_empty() { Text(line) } else { " ".repeat(10) + line })
+  expect player.screen().trim_end() == "\n\n\n" + moved.join("\n")
 }
 
 test "Enter opens the kitchen, unless it has a problem" {
@@ -51,6 +61,29 @@ test "another try has the same orders, and starts afresh" {
   expect not player.press("r-\r").contains("PAUSED") and player.dinner().orders == orders
   expect player.press("s").contains("Last try: {first.rating() / 10}.{first.rating() % 10}")
   expect player.app.selected_plate == 0
+}
+
+test "Esc leaves a later page of the review for the plan, with a tip and a rating to beat" {
+  var player = Player.new(7)
+  first = player.press("\rs")
+  expect summary_on(first).starts_with("2.3")
+  expect headline_on(first) == "The guests are checking their watches."
+  page = player.press(down.repeat(6))
+  expect page.contains(" 7/14") and listed_plate_on(page, 0).starts_with(">T5 Burger 3m20 ")
+  expect tip_on(player.press(escape))
+    == "From the review: Clear Ada's aisle, or put another cook on the grill."
+  expect player.press("\rs").contains("Last try: 2.3")
+}
+
+test "after Saturday, a new week begins with the next seed" {
+  var player = Player.new(7)
+  saturday = player.press("\rsn".repeat(4) + "\rs")
+  expect title_on(saturday) == "Saturday's review · seed 7"
+  expect summary_on(saturday).starts_with("1.5")
+  expect headline_on(saturday) == "The walk-in had a better night than the guests."
+  tuesday = player.press("n\rs")
+  expect title_on(tuesday) == "Tuesday's review · seed 8"
+  expect summary_on(tuesday) == "2.4 13 of 28 plates cold · 76 collisions · 7 trips to the walk-in"
 }
 
 test "no run of keys breaks the game" (choices: List<u8>) {
