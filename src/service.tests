@@ -67,12 +67,12 @@ test "an older table's dish holds nothing up before its time has come" {
   expect jobs[..2] == [:chicken, :burger]
 }
 
-test "nor does it while it has no pan" {
+test "an older table's dish holds nothing up while it has no pan" {
   jobs = jobs_of(:ada, rush(alone(:ada), [[:ribeye], [:ribeye], [:burger], [:mussels]]))
   expect jobs[..3] == [:ribeye, :ribeye, :mussels]
 }
 
-test "nor while it has no cook" {
+test "an older table's dish holds nothing up while it has no cook" {
   dealt = with_jobs(rush(Setup.new(), [[:calamari], [:mussels], [:burger]]))
   expect dealt.worker(:cruz).task == :dish(DishId { ticket: 0, dish: 0 })
   expect dealt.worker(:ada).task == :dish(DishId { ticket: 2, dish: 0 })
@@ -135,28 +135,29 @@ test "a cook begins at their waiting spot, and goes back to it while a dish cook
 }
 
 test "the oven alone is hot enough to wear its cook down" {
-  var service = rush(alone(each(Cook.all)), [[:chicken]])
+  cook = each(Cook.all)
+  var service = rush(alone(cook), [[:chicken]])
   while service.rail.tickets[0].dishes[0].stage() != :plating { service.tick() }
-  expect service.setup.layout.heat(service.workers[0].tile, service.lit_stoves()) == 4
-  expect service.workers[0].temper() > 0
+  expect service.setup.layout.heat(service.worker(cook).tile, service.lit_stoves()) == 4
+  expect service.worker(cook).temper() > 0
 }
 
 // Runs until Bo, who hates heat and has the middle of the hot line, has had enough.
 fn until_bo_storms_off(take setup: Setup) -> Service {
   var service = rush(setup, List.filled(6, [:risotto, :ribeye, :chicken]))
-  while not service.workers[1].is_cooling_off() { service.tick() }
+  while not service.worker(:bo).is_cooling_off() { service.tick() }
   service
 }
 
 test "a cook who boils over goes to the walk-in, and comes back calm" {
   var service = until_bo_storms_off(Setup.new())
-  expect service.workers[1].temper() >= worker.boiling_point
-  while service.workers[1].task == :storming { service.tick() }
-  expect service.workers[1].task == :cooling and service.workers[1].tile == floor.door
+  expect service.worker(:bo).temper() >= worker.boiling_point
+  while service.worker(:bo).task == :storming { service.tick() }
+  expect service.worker(:bo).task == :cooling and service.worker(:bo).tile == floor.door
 
   entered = service.now
-  while service.workers[1].task == :cooling { service.tick() }
-  expect service.now - entered >= 20 and service.workers[1].temper() < 50
+  while service.worker(:bo).task == :cooling { service.tick() }
+  expect service.now - entered >= 20 and service.worker(:bo).temper() < 50
 }
 
 test "a cook who boils over with full hands still goes, even if it's cool at the pass" {
@@ -176,7 +177,7 @@ test "a station stops while its only cook is away, and goes on if it has another
   var staffed = Setup.new()
   if has_backup { staffed.toggle(:cruz, :range) }
   var service = until_bo_storms_off(staffed), was_worked = false
-  while service.workers[1].is_cooling_off() {
+  while service.worker(:bo).is_cooling_off() {
     for other in service.workers {
       if other.task is :dish(id) and service.rail.dish(id).item.stove == :range {
         was_worked = true
@@ -224,7 +225,7 @@ test "a cook who's bumped past boiling on the way to a break is still just on a 
 
 test "a cook who has boiled over doesn't hold up a break" {
   var service = idle_crew([0, 400, 0, 1000])
-  service.workers[3].storm_off()
+  service.worker(:dot).storm_off()
   service.tick()
   expect service.breaks == [Break { at: 1, cook: :bo }]
 }
@@ -608,7 +609,7 @@ fn check_tempers(before: Service, after: Service) {
   }
 }
 
-fn Service.worker(self, cook: Cook) -> Worker {
+fn Service.worker(self, cook: Cook) -> edit Worker {
   @workers.first_where(other => other.cook == cook) else panic("{cook} has the night off")
 }
 
@@ -650,11 +651,11 @@ fn grill_holdup(cooking: Size, to_plate: Size, ada: Whereabouts, bo: Whereabouts
     while service.rail.dish(id).stage() == :cooking { service.rail.simmer(id, service.now) }
   }
 
-  for index, whereabouts in [ada, bo] {
+  for (cook, whereabouts) in [(Cook.ada, ada), (Cook.bo, bo)] {
     match whereabouts {
       :at_hand => {}
-      :on_break => service.workers[index].begin_break()
-      :boiled_over => service.workers[index].storm_off()
+      :on_break => service.worker(cook).begin_break()
+      :boiled_over => service.worker(cook).storm_off()
     }
   }
 
@@ -730,7 +731,7 @@ fn check_night(kitchen: Setup, evening: Night, limit_changes: [(Int, Int)] = [])
   }
 }
 
-test "in any kitchen, every table gets what it ordered" (
+test "service follows the rules in any kitchen" (
   changes: List<Change>,
   limit: setup.Limit,
   evening: Night,
@@ -739,21 +740,21 @@ test "in any kitchen, every table gets what it ordered" (
   check_night(changed_setup(changes, limit), evening)
 }
 
-test "so it does on a Saturday in a scrambled kitchen" {
+test "service follows the rules on a Saturday in a scrambled kitchen" {
   set_time_limit(120s)
   for seed in 0..40 {
     check_night(scrambled(seed), Night { seed: u64(seed), day: :saturday })
   }
 }
 
-test "so it does whatever habits the cooks are given" {
+test "service follows the rules whatever spots and breaks the cooks are given" {
   set_time_limit(120s)
   seed = each(0..20)
   check_night(with_habits(scrambled(seed), seed), Night { seed: u64(seed), day: :saturday })
   check_night(with_habits(Setup.new(), seed), Night { seed: u64(seed) })
 }
 
-test "so it does however the limit is changed along the way" {
+test "service follows the rules however the limit is changed along the way" {
   set_time_limit(120s)
   seed = each(0..20)
   var rng = random.new(u64(seed))
@@ -765,7 +766,7 @@ test "so it does however the limit is changed along the way" {
   )
 }
 
-test "so it does when everyone waits on one tile" {
+test "service follows the rules when everyone waits on one tile" {
   set_time_limit(120s)
   var kitchen = Setup { ..Setup.new(), break_settings: [each(:no_breaks, :at_20); 4] }
   spot = each(floor.tiles.filter(tile => kitchen.layout.is_floor(tile)))
@@ -773,7 +774,7 @@ test "so it does when everyone waits on one tile" {
   check_night(kitchen, Night { seed: 1 })
 }
 
-test "so it does when one cook has every station" {
+test "service follows the rules when one cook has every station" {
   check_night(
     Setup { ..alone(each(Cook.all)), limit: each(1, 10) },
     Night { seed: 1, day: :saturday },
@@ -806,7 +807,7 @@ test "with no spot moved and no breaks set, service goes as it was recorded" {
     == [2195920009, 2394054200, 440297367, 394596094, 3900689680, 3855615106]
 }
 
-test "so it does with spots and breaks" {
+test "with spots and breaks, service goes as it was recorded" {
   nights = List.filled_by(6, seed => fingerprint(with_habits(scrambled(seed), seed)))
   expect nights.map(((story, _)) => story)
     == [3434145741, 1529885568, 4035154270, 1021519968, 3736798468, 3509140326]
