@@ -1,6 +1,72 @@
-import ./kitchens
+import ./kitchens { alone, rush }
 import ./player { Player }
 import ./screens { advice_on, holdup_on, summary_on }
+
+// How many ticks a table's slowest dishes lost to this holdup.
+fn ticks_lost(take service: Service, number: Size, holdup: Holdup) -> Int {
+  service.run_to_close()
+  service.slips.count(slip => slip.id.ticket == number and slip.holdup == holdup)
+}
+
+test "each slip is put down to what caused it" {
+  expect ticks_lost(rush(alone(:bo), [[:ribeye]]), 0, :walking(:bo)) == 3
+  expect ticks_lost(rush(alone(:bo), [[:ribeye]]), 0, :unfamiliar(:bo)) == 7
+
+  // Ada is tied up with the first burger until she has fetched it and prepped it.
+  expect ticks_lost(rush(alone(:ada), [[:burger], [:burger]]), 1, :busy(:ada)) == 3 + 1 + 3 + 4
+  expect ticks_lost(rush(alone(:ada), [[:burger], [:burger], [:burger]]), 2, :no_pan) > 20
+  expect ticks_lost(rush(Setup.new(), [[:ribeye]]), 0, :collision(:ada, :dot)) > 0
+}
+
+test "when all of a stove's cooks are busy, the one who's named is its first" {
+  // Both cover everything. Ada comes first in the crew, but only Cruz knows the pots.
+  var kitchen = alone(:ada)
+  for stove in stoves { kitchen.toggle(:cruz, stove) }
+  service = rush(kitchen, [[:chicken], [:chicken], [:ribeye], [:mussels]])
+  expect ticks_lost(service, 2, :busy(:ada)) > 0 and ticks_lost(service, 2, :busy(:cruz)) == 0
+  expect ticks_lost(service, 3, :busy(:cruz)) > 0 and ticks_lost(service, 3, :busy(:ada)) == 0
+}
+
+type Whereabouts = at_hand | on_break | boiled_over
+
+// Ada and Bo cover the grill, where this many burgers are cooking, and this many more are ready to
+// plate. Why doesn't another get a cook?
+fn grill_holdup(cooking: Size, to_plate: Size, ada: Whereabouts, bo: Whereabouts) -> Holdup {
+  var kitchen = Setup.new()
+  kitchen.toggle(:bo, :grill)
+  var service = rush(kitchen, List.filled(cooking + to_plate, [:burger]))
+  while service.rail.tickets.any(order => order.dishes[0].stage() != :cooking) { service.tick() }
+  for id in service.rail.unfinished()[..to_plate] {
+    while service.rail.dish(id).stage() == :cooking { service.rail.simmer(id, service.now) }
+  }
+
+  for (cook, whereabouts) in [(Cook.ada, ada), (Cook.bo, bo)] {
+    match whereabouts {
+      :at_hand => {}
+      :on_break => service.worker(cook).begin_break()
+      :boiled_over => service.worker(cook).storm_off()
+    }
+  }
+
+  service.why_neglected(service.new_dish(:burger))
+}
+
+test grill_holdup {
+  1, 0, :on_break, :boiled_over    => :on_break(:ada)
+  1, 0, :boiled_over, :boiled_over => :cooling_off(:ada, :collisions)
+  2, 0, :on_break, :boiled_over    => :no_pan
+  2, 0, :on_break, :at_hand        => :no_pan
+  2, 0, :boiled_over, :at_hand     => :no_pan
+  2, 0, :boiled_over, :on_break    => :no_pan
+  2, 0, :boiled_over, :boiled_over => :no_pan
+  1, 1, :on_break, :boiled_over    => :no_pan
+  1, 1, :boiled_over, :at_hand     => :no_pan
+  1, 1, :boiled_over, :on_break    => :cooling_off(:ada, :collisions)
+  1, 1, :boiled_over, :boiled_over => :cooling_off(:ada, :collisions)
+  0, 2, :boiled_over, :boiled_over => :cooling_off(:ada, :collisions)
+}
+
+// Nights that are played by their keys.
 
 test "the review says what sent each cook to the walk-in" {
   var player = Player.new()
@@ -13,7 +79,7 @@ test "the review says what sent each cook to the walk-in" {
 test "the review tells a cold plate from its twin on the same ticket" {
   var player = Player.new()
   _ = player.press("2ab3ad4ac5ac")
-  expect player.app.setup == kitchens.alone(:ada)
+  expect player.app.setup == alone(:ada)
   player.rush([[:mussels, :mussels, :mussels]])
   expect player.press("s").contains("other mussels slipped: no pan was free at the pots")
 }

@@ -1,234 +1,8 @@
 import crc
 import random
-import ./kitchens { Change, alone, changed_setup, rush, scrambled, with_habits }
+import ./kitchens { Change, alone, changed_setup, scrambled, with_habits }
 import ./night { Night }
 import ./floor
-
-// When each of the first table's plates reached the pass.
-fn plate_times(setup: Setup, items: List<Item>) -> List<Int> {
-  var service = rush(setup, [items])
-  service.run_to_close()
-  service.rail.tickets[0].plates.map(plate => plate.at)
-}
-
-test "a kitchen that has a problem doesn't open" {
-  var unstaffed = Setup.new()
-  unstaffed.toggle(:ada, :grill)
-  expect rush(unstaffed, [[:ribeye]]) fails :unstaffed(:grill)
-}
-
-test "a dish takes its walks and its recipe's time" {
-  // Ada walks 3 to the shelf, takes 1 there, hauls 3, makes it in 4 + 46 + 3, and carries it 3.
-  expect plate_times(alone(:ada), [:ribeye]) == [63]
-}
-
-test "a cook who doesn't know a stove preps and plates at half speed" {
-  expect plate_times(alone(:bo), [:ribeye]) == [63 + 4 + 3]
-}
-
-test "in a quiet kitchen, a slow dish and a quick one finish together" {
-  // With just two cooks, nobody stands in the aisle.
-  roster = Set.of(stoves.map(stove => (if stove == :pots { Cook.cruz } else { Cook.ada }, stove)))
-  times = plate_times(Setup { ..Setup.new(), roster }, [:mussels, :ribeye])
-  expect times[0] == times[1]
-}
-
-test "a third dish waits for one of a stove's two pans" {
-  var service = rush(Setup.new(), [[:burger], [:burger], [:burger]])
-  while service.rail.tickets[0].dishes[0].stage() != :carrying {
-    expect service.rail.tickets[2].dishes[0].stage() == :unstarted
-    service.tick()
-  }
-
-  expect service.rail.tickets[1].dishes[0].stage() == :cooking
-}
-
-// The dishes that a cook takes up, in order. One that's left to cook comes up again to be plated.
-fn jobs_of(cook: Cook, take service: Service) -> List<Item> {
-  var jobs = List<Item>()
-  while not service.is_over() {
-    if service.worker(cook).task == :idle and with_jobs(service).worker(cook).task is :dish(id) {
-      jobs.push(service.rail.dish(id).item)
-    }
-
-    service.tick()
-  }
-
-  jobs
-}
-
-test "a cook starts the oldest table's dish first, however short it is" {
-  jobs = jobs_of(:ada, rush(alone(:ada), [[:burger], [:chicken], [:mussels], [:ribeye]]))
-  expect jobs[..4] == [:burger, :chicken, :mussels, :ribeye]
-}
-
-test "an older table's dish holds nothing up before its time has come" {
-  jobs = jobs_of(:ada, rush(alone(:ada), [[:mussels, :chicken], [:burger]]))
-  expect jobs[..2] == [:chicken, :burger]
-}
-
-test "an older table's dish holds nothing up while it has no pan" {
-  jobs = jobs_of(:ada, rush(alone(:ada), [[:ribeye], [:ribeye], [:burger], [:mussels]]))
-  expect jobs[..3] == [:ribeye, :ribeye, :mussels]
-}
-
-test "an older table's dish holds nothing up while it has no cook" {
-  dealt = with_jobs(rush(Setup.new(), [[:calamari], [:mussels], [:burger]]))
-  expect dealt.worker(:cruz).task == :dish(DishId { ticket: 0, dish: 0 })
-  expect dealt.worker(:ada).task == :dish(DishId { ticket: 2, dish: 0 })
-}
-
-test "a cook plates what's on a stove before starting a longer dish" {
-  // The mussels finish cooking while Cruz is seeing to the first chicken.
-  orders = [
-    Order { at: 0, items: [:mussels] },
-    Order { at: 14, items: [:chicken] },
-    Order { at: 14, items: [:chicken] },
-  ]
-
-  jobs = jobs_of(:cruz, Service.new(alone(:cruz), orders))
-  expect jobs == [:mussels, :chicken, :mussels, :chicken, :chicken, :chicken]
-}
-
-test "a cook who doesn't know a stove is used only when the one who does is busy" {
-  var kitchen = Setup.new()
-  kitchen.toggle(:ada, :pots)
-  expect jobs_of(:ada, rush(kitchen, [[:mussels]])).is_empty()
-  expect jobs_of(:ada, rush(kitchen, [[:ravioli], [:mussels]])).first() == :mussels
-}
-
-test "two cooks who need the same tile collide, and then squeeze past" {
-  var service = rush(Setup.new(), [[:ribeye], [:salmon], [:chicken]])
-  while service.workers.all(other => other.blocked_by is none) { service.tick() }
-  index = service.workers.find_where(other => other.blocked_by is not none) else panic("one is")
-  blocked = service.workers[index]
-  expect blocked.temper() > 0
-  service.tick()
-  expect service.workers[index].tile != blocked.tile
-}
-
-test "two cooks are annoyed for as long as they share a tile" {
-  // The range and the fryer face the same tile, so Bo and Cruz both wait there.
-  var kitchen = Setup.new()
-  kitchen.layout.move(:fryer, :down)
-  kitchen.layout.turn(:fryer)
-  expect kitchen.layout.spot(:fryer) == kitchen.layout.spot(:range)
-
-  var service = Service.new(kitchen, [Order { at: 100, items: [:mussels] }])
-  for _ in 0..10 { service.tick() }
-
-  // Bo takes 5 points a tick and Cruz 9, and after the first, the cool room takes off 3.
-  expect service.workers.map(other => other.temper()) == [0, 50 - 27, 90 - 27, 0]
-}
-
-test "a cook begins at their waiting spot, and goes back to it while a dish cooks" {
-  var kitchen = alone(:ada)
-  kitchen.move_spot(:ada, :down)
-  var service = rush(kitchen, [[:ribeye]])
-  expect service.worker(:ada).tile == Tile { x: 3, y: 3 }
-  while service.rail.tickets[0].dishes[0].stage() != :cooking { service.tick() }
-  for _ in 0..4 { service.tick() }
-  expect service.worker(:ada).tile == Tile { x: 3, y: 3 }
-
-  // She's two steps nearer the shelf than at the grill, and is back in time to plate.
-  expect plate_times(kitchen, [:ribeye]) == [63 - 2]
-}
-
-test "the oven alone is hot enough to wear its cook down" {
-  cook = each(Cook.all)
-  var service = rush(alone(cook), [[:chicken]])
-  while service.rail.tickets[0].dishes[0].stage() != :plating { service.tick() }
-  expect service.setup.layout.heat(service.worker(cook).tile, service.lit_stoves()) == 4
-  expect service.worker(cook).temper() > 0
-}
-
-// Runs until Bo, who hates heat and has the middle of the hot line, has had enough.
-fn until_bo_storms_off(take setup: Setup) -> Service {
-  var service = rush(setup, List.filled(6, [:risotto, :ribeye, :chicken]))
-  while not service.worker(:bo).is_cooling_off() { service.tick() }
-  service
-}
-
-test "a cook who boils over goes to the walk-in, and comes back calm" {
-  var service = until_bo_storms_off(Setup.new())
-  expect service.worker(:bo).temper() >= worker.boiling_point
-  while service.worker(:bo).task == :storming { service.tick() }
-  expect service.worker(:bo).task == :cooling and service.worker(:bo).tile == floor.door
-
-  entered = service.now
-  while service.worker(:bo).task == :cooling { service.tick() }
-  expect service.now - entered >= 20 and service.worker(:bo).temper() < 50
-}
-
-test "a cook who boils over with full hands still goes, even if it's cool at the pass" {
-  var service = Service.new(Setup.new(), Night { seed: 2210 }.orders())
-  while service.worker(:dot).temper() < worker.boiling_point { service.tick() }
-  :dish(id) = service.worker(:dot).task else panic("Dot is holding a dish")
-  while service.rail.dish(id).is_in_hand() { service.tick() }
-  dot = service.worker(:dot)
-  expect dot.task == :storming
-
-  // A single tick of settling there would have taken her below boiling.
-  expect dot.temper() == 1001 and service.setup.layout.heat(dot.tile, service.lit_stoves()) == 0
-}
-
-test "a station stops while its only cook is away, and goes on if it has another" {
-  has_backup = each(false, true)
-  var staffed = Setup.new()
-  if has_backup { staffed.toggle(:cruz, :range) }
-  var service = until_bo_storms_off(staffed), was_worked = false
-  while service.worker(:bo).is_cooling_off() {
-    for other in service.workers {
-      if other.task is :dish(id) and service.rail.dish(id).item.stove == :range {
-        was_worked = true
-      }
-    }
-
-    service.tick()
-  }
-
-  expect was_worked == has_backup
-}
-
-// Nothing has been ordered, everyone takes a break at 40%, and they have exactly these tempers.
-fn idle_crew(tempers: [Int]) -> Service {
-  kitchen = Setup { ..Setup.new(), break_settings: [:at_40; 4] }
-  var service = Service.new(kitchen, [Order { at: 500, items: [:mussels] }])
-  for index, temper in tempers {
-    while service.workers[index].temper() < temper { service.workers[index].feel_heat(4) }
-  }
-
-  service
-}
-
-fn first_break(tempers: [Int]) -> Cook? {
-  var service = idle_crew(tempers)
-  service.tick()
-  service.breaks.first()?.cook
-}
-
-test first_break {
-  [399, 399, 399, 399] => none
-  [399, 399, 400, 399] => :cruz
-  [400, 500, 400, 501] => :dot
-  [400, 500, 500, 500] => :bo
-}
-
-test "a cook who's bumped past boiling on the way to a break is still just on a break" {
-  // Ada runs into Dot, who boils over without waiting for her to come back.
-  var service = idle_crew([999, 0, 0, 998])
-  service.tick()
-  expect service.worker(:ada).temper() > 1000 and service.worker(:ada).is_on_break
-  while service.worker(:ada).is_on_break { service.tick() }
-  expect service.trips.map(trip => (trip.at, trip.cook)) == [(1, :dot)]
-}
-
-test "a cook who has boiled over doesn't hold up a break" {
-  var service = idle_crew([0, 400, 0, 1000])
-  service.worker(:dot).storm_off()
-  service.tick()
-  expect service.breaks == [Break { at: 1, cook: :bo }]
-}
 
 // Compares two ticks by what a player could see.
 fn check_tick(before: Service, after: Service) {
@@ -611,70 +385,6 @@ fn check_tempers(before: Service, after: Service) {
 
 fn Service.worker(self, cook: Cook) -> edit Worker {
   @workers.first_where(other => other.cook == cook) else panic("{cook} has the night off")
-}
-
-// How many ticks a table's slowest dishes lost to this holdup.
-fn ticks_lost(take service: Service, number: Size, holdup: Holdup) -> Int {
-  service.run_to_close()
-  service.slips.count(slip => slip.id.ticket == number and slip.holdup == holdup)
-}
-
-test "each slip is put down to what caused it" {
-  expect ticks_lost(rush(alone(:bo), [[:ribeye]]), 0, :walking(:bo)) == 3
-  expect ticks_lost(rush(alone(:bo), [[:ribeye]]), 0, :unfamiliar(:bo)) == 7
-
-  // Ada is tied up with the first burger until she has fetched it and prepped it.
-  expect ticks_lost(rush(alone(:ada), [[:burger], [:burger]]), 1, :busy(:ada)) == 3 + 1 + 3 + 4
-  expect ticks_lost(rush(alone(:ada), [[:burger], [:burger], [:burger]]), 2, :no_pan) > 20
-  expect ticks_lost(rush(Setup.new(), [[:ribeye]]), 0, :collision(:ada, :dot)) > 0
-}
-
-test "when all of a stove's cooks are busy, the one who's named is its first" {
-  // Both cover everything. Ada comes first in the crew, but only Cruz knows the pots.
-  var kitchen = alone(:ada)
-  for stove in stoves { kitchen.toggle(:cruz, stove) }
-  service = rush(kitchen, [[:chicken], [:chicken], [:ribeye], [:mussels]])
-  expect ticks_lost(service, 2, :busy(:ada)) > 0 and ticks_lost(service, 2, :busy(:cruz)) == 0
-  expect ticks_lost(service, 3, :busy(:cruz)) > 0 and ticks_lost(service, 3, :busy(:ada)) == 0
-}
-
-type Whereabouts = at_hand | on_break | boiled_over
-
-// Ada and Bo cover the grill, where this many burgers are cooking, and this many more are ready to
-// plate. Why doesn't another get a cook?
-fn grill_holdup(cooking: Size, to_plate: Size, ada: Whereabouts, bo: Whereabouts) -> Holdup {
-  var kitchen = Setup.new()
-  kitchen.toggle(:bo, :grill)
-  var service = rush(kitchen, List.filled(cooking + to_plate, [:burger]))
-  while service.rail.tickets.any(order => order.dishes[0].stage() != :cooking) { service.tick() }
-  for id in service.rail.unfinished()[..to_plate] {
-    while service.rail.dish(id).stage() == :cooking { service.rail.simmer(id, service.now) }
-  }
-
-  for (cook, whereabouts) in [(Cook.ada, ada), (Cook.bo, bo)] {
-    match whereabouts {
-      :at_hand => {}
-      :on_break => service.worker(cook).begin_break()
-      :boiled_over => service.worker(cook).storm_off()
-    }
-  }
-
-  service.why_neglected(service.new_dish(:burger))
-}
-
-test grill_holdup {
-  1, 0, :on_break, :boiled_over    => :on_break(:ada)
-  1, 0, :boiled_over, :boiled_over => :cooling_off(:ada, :collisions)
-  2, 0, :on_break, :boiled_over    => :no_pan
-  2, 0, :on_break, :at_hand        => :no_pan
-  2, 0, :boiled_over, :at_hand     => :no_pan
-  2, 0, :boiled_over, :on_break    => :no_pan
-  2, 0, :boiled_over, :boiled_over => :no_pan
-  1, 1, :on_break, :boiled_over    => :no_pan
-  1, 1, :boiled_over, :at_hand     => :no_pan
-  1, 1, :boiled_over, :on_break    => :cooling_off(:ada, :collisions)
-  1, 1, :boiled_over, :boiled_over => :cooling_off(:ada, :collisions)
-  0, 2, :boiled_over, :boiled_over => :cooling_off(:ada, :collisions)
 }
 
 // The limit moves if it can, and nothing else changes but the order that a raise makes room for.

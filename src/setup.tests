@@ -1,3 +1,5 @@
+import ./kitchens { rush }
+
 test "a waiting spot follows the front of the cook's first stove" {
   var setup = Setup.new()
   setup.layout.move(:fryer, :right)
@@ -58,4 +60,10 @@ test "a spot that's covered or cut off is a problem, after the others and in ord
   expect setup.problem() == :spot_cut_off(:cruz)
   setup.toggle(:cruz, :pots)
   expect setup.problem() == :unstaffed(:pots)
+}
+
+test "a kitchen that has a problem doesn't open" {
+  var unstaffed = Setup.new()
+  unstaffed.toggle(:ada, :grill)
+  expect rush(unstaffed, [[:ribeye]]) fails :unstaffed(:grill)
 }
