@@ -153,7 +153,7 @@ pub fn Service.tick(edit self) {
   @record_queue()
   @hand_out_jobs()
   @offer_break()
-  spec dealt = self
+  spec excused = self
   var holdups = @neglected()
   @now += 1
 
@@ -162,8 +162,8 @@ pub fn Service.tick(edit self) {
   for index in 0..@workers.size {
     // No two cooks share a dish, so those who are still to go have had none of this tick's work.
     invariant @is_within_a_tick() and @can_advance_jobs(index)
-    invariant @leaves_untended(dealt)
-    invariant @has_no_new_break(dealt)
+    invariant @leaves_untended(excused)
+    invariant @has_no_new_break(excused)
 
     @take_turn(index, edit holdups)
   }

@@ -3,26 +3,27 @@ import ./kitchens { Change, alone, changed_setup, scrambled, with_habits }
 import ./night { Night }
 import ./floor
 
-// Compares two ticks by what a player could see.
-fn check_tick(before: Service, after: Service) {
-  expect after.rail.open_count() <= after.rail.limit == before.rail.limit
+// The limit and the pans hold, cooks move a tile at most, and a dish gets a tick of work at most.
+fn check_work(tick: Tick) {
+  Tick { excused, after, .. } = tick
+  expect after.rail.open_count() <= after.rail.limit == excused.rail.limit
   for stove in stoves {
     expect after.pans(stove).size == after.pans_taken(stove) <= pans_per_stove
   }
 
   for index, moved in after.workers {
-    from = before.workers[index].tile
+    from = excused.workers[index].tile
     expect after.setup.layout.is_floor(moved.tile)
     if moved.task == :cooling { expect moved.tile == floor.door }
     expect (moved.tile.x - from.x).abs() + (moved.tile.y - from.y).abs() <= 1
   }
 
-  was_cooling = before.workers.filter(other => other.is_cooling_off()).map(other => other.cook)
-  for id in before.rail.unfinished() {
-    (was, food) = (before.rail.dish(id), after.rail.dish(id))
+  was_cooling = excused.workers.filter(other => other.is_cooling_off()).map(other => other.cook)
+  for id in excused.rail.unfinished() {
+    (was, food) = (excused.rail.dish(id), after.rail.dish(id))
     if food.done == was.done { continue }
     expect food.done == was.done + 1
-    if was.stage() == :unstarted { expect was.start == before.now }
+    if was.stage() == :unstarted { expect was.start == excused.now }
 
     // Unless it's cooking by itself, one of its own cooks is where the work is, and isn't cooling
     // off.
@@ -40,17 +41,18 @@ fn check_tick(before: Service, after: Service) {
 
 // Cooks go around each other if they can, and step onto a taken tile only after a collision. The
 // cooks move in order, so each sees where the earlier ones have got to.
-fn check_steps(before: Service, dealt: Service, after: Service) {
-  var others = dealt.workers, bumped = List<Tile>()
+fn check_steps(tick: Tick) {
+  Tick { before, excused, after, .. } = tick
+  var others = excused.workers, bumped = List<Tile>()
   for index, moved in after.workers {
-    was = dealt.workers[index]
+    was = excused.workers[index]
     taken = others.filter(other => other.cook != was.cook and other.task != :cooling)
     is_taken = taken.any(other => other.tile == moved.tile)
     if moved.tile != was.tile and is_taken { expect was.blocked_by is not none }
     if moved.blocked_by is some(cook) {
       expect was.task != :idle and was.blocked_by is none and moved.tile == was.tile
-      place = if was.task is :dish(id) { destination(dealt.rail.dish(id)) } else { :walk_in }
-      ways = dealt.routes.next_steps(was.tile, place)
+      place = if was.task is :dish(id) { destination(excused.rail.dish(id)) } else { :walk_in }
+      ways = excused.routes.next_steps(was.tile, place)
       expect ways.all(tile => taken.any(other => other.tile == tile))
       blocker = taken.first_where(other => other.cook == cook) else panic("{cook} wasn't there")
       expect ways.has(blocker.tile)
@@ -103,11 +105,11 @@ fn Service.expected_stroll(self, index: Size) -> Tile {
 
 // An idle cook goes round those who are idle at their own spots, and waits behind one only if
 // there's no way round. This replays the tick's turns, to see what each cook saw.
-fn check_strolls(take replay: Service, after: Service) {
-  var holdups = Map<DishId, Holdup>()
+fn check_strolls(tick: Tick) {
+  var replay = copy tick.excused, holdups = Map<DishId, Holdup>()
   replay.now += 1
   replay.simmer_pans()
-  for index, moved in after.workers {
+  for index, moved in tick.after.workers {
     if replay.workers[index].task == :idle { expect moved.tile == replay.expected_stroll(index) }
     replay.take_turn(index, edit holdups)
   }
@@ -119,10 +121,23 @@ fn with_jobs(take service: Service) -> Service {
   service
 }
 
-// The same, once any break has begun.
-fn with_break(take dealt: Service) -> Service {
-  dealt.offer_break()
-  dealt
+// The kitchen at four moments of one tick, in order.
+data Tick {
+  before: Service,
+  // The jobs have been handed out.
+  dealt: Service,
+  // Any break has begun too, but nobody has moved yet.
+  excused: Service,
+  after: Service,
+}
+
+fn run_tick(edit service: Service) -> Tick {
+  before = service
+  dealt = with_jobs(before)
+  var excused = dealt
+  excused.offer_break()
+  service.tick()
+  Tick { before, dealt, excused, after: service }
 }
 
 // Counts from the tickets, since the code under test relies on `pans`.
@@ -160,7 +175,8 @@ fn Service.is_more_urgent(self, id: DishId, rival: DishId) -> Bool {
 fn Service.stove_of(self, id: DishId) -> Station { @rail.dish(id).item.stove }
 
 // Jobs go to the right cooks, and no cook passes over a dish that they should have taken.
-fn check_jobs(before: Service, dealt: Service) {
+fn check_jobs(tick: Tick) {
+  Tick { before, dealt, .. } = tick
   waiting = dealt.rail.unfinished()
     .filter(id => dealt.is_needed(id) and dealt.workers.all(other => other.task != :dish(id)))
   for index, person in dealt.workers {
@@ -221,7 +237,8 @@ fn Service.qualifies_for_break(self, person: Worker) -> Bool {
 }
 
 // Breaks begin and end just when they should, one at a time, and each is recorded.
-fn check_breaks(dealt: Service, after: Service) {
+fn check_breaks(tick: Tick) {
+  Tick { dealt, after, .. } = tick
   is_taken = dealt.workers.any(other => other.is_on_break)
   next = dealt.workers
     .filter(person => not is_taken and dealt.qualifies_for_break(person))
@@ -249,7 +266,8 @@ fn first_cook(kitchen: Setup, stove: Station) -> Cook? {
 }
 
 // A table's plan moves just when a slip is recorded, and the recorded holdup really happened.
-fn check_slips(before: Service, dealt: Service, after: Service) {
+fn check_slips(tick: Tick) {
+  Tick { before, excused, after, .. } = tick
   fresh = after.slips[before.slips.size..]
   for number, order in before.rail.tickets {
     if not order.is_open() { continue }
@@ -264,16 +282,16 @@ fn check_slips(before: Service, dealt: Service, after: Service) {
     expect slip.at == after.now
 
     stove = food.item.stove
-    staff = dealt.workers.filter(other => dealt.setup.covers(other.cook, stove))
-    its_cook = dealt.workers.first_where(other => other.task == :dish(slip.id))?.cook
-    lacks_pan = food.done == 0 and dealt.pans_taken(stove) == 2
-    cooking = dealt.rail.tickets.sum(
+    staff = excused.workers.filter(other => excused.setup.covers(other.cook, stove))
+    its_cook = excused.workers.first_where(other => other.task == :dish(slip.id))?.cook
+    lacks_pan = food.done == 0 and excused.pans_taken(stove) == 2
+    cooking = excused.rail.tickets.sum(
       order => order.dishes.count(other => other.item.stove == stove and other.stage() == :cooking)
     )
     match slip.holdup {
       :cooling_off(cook, _) | :on_break(cook) => {
         expect staff.first_where(other => other.is_cooling_off())?.cook == cook
-        expect dealt.worker(cook).is_on_break == (slip.holdup == :on_break(cook))
+        expect excused.worker(cook).is_on_break == (slip.holdup == :on_break(cook))
         if slip.holdup is :cooling_off(_, grievance) {
           expect before.worker(cook).is_cooling_off()
           expect before.trips.last_where(trip => trip.cook == cook)?.grievance == grievance
@@ -301,7 +319,7 @@ fn check_slips(before: Service, dealt: Service, after: Service) {
         expect after.worker(cook).task != :dish(slip.id)
 
         // Nothing was missing but a cook, and every one of the stove's cooks had another dish.
-        expect cook == first_cook(dealt.setup, stove) and its_cook is none and not lacks_pan
+        expect cook == first_cook(excused.setup, stove) and its_cook is none and not lacks_pan
         expect staff.all(other => other.task is :dish(_))
       }
       :no_pan => {
@@ -347,16 +365,17 @@ fn expected_temper(was: Worker, after: Service, bumps: Int) -> Int {
 }
 
 // Tempers follow the rules, and cooks go to the walk-in and come back just when they should.
-fn check_tempers(before: Service, after: Service) {
-  trips = after.trips[before.trips.size..]
+fn check_tempers(tick: Tick) {
+  Tick { excused, after, .. } = tick
+  trips = after.trips[excused.trips.size..]
   walkers = after.workers.filter(other => other.blocked_by is not none)
 
   // A cook who collides and boils over in the same tick no longer shows who they ran into.
-  unseen = after.collisions.size - before.collisions.size - walkers.size
+  unseen = after.collisions.size - excused.collisions.size - walkers.size
   expect 0 <= unseen <= trips.size
 
   for index, person in after.workers {
-    was = before.workers[index]
+    was = excused.workers[index]
     bumps = walkers.count(walker => walker.cook == person.cook or walker.blocked_by == person.cook)
     tempers = List.filled_by(unseen + 1, extra => expected_temper(was, after, bumps + extra))
     expect tempers.has(person.temper())
@@ -417,17 +436,14 @@ fn check_night(kitchen: Setup, evening: Night, limit_changes: [(Int, Int)] = [])
       if at == service.now { check_limit_change(edit service, change) }
     }
 
-    before = service
-    dealt = with_jobs(before)
-    ready = with_break(dealt)
-    service.tick()
-    check_jobs(before, dealt)
-    check_breaks(dealt, service)
-    check_tick(ready, service)
-    check_steps(before, ready, service)
-    check_strolls(ready, service)
-    check_slips(before, ready, service)
-    check_tempers(ready, service)
+    tick = run_tick(edit service)
+    check_jobs(tick)
+    check_breaks(tick)
+    check_work(tick)
+    check_steps(tick)
+    check_strolls(tick)
+    check_slips(tick)
+    check_tempers(tick)
     expect service.now < 10_000
   }
 
