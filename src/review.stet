@@ -31,6 +31,8 @@ pub data Visit {
   cold_plates: List<ColdPlate>,
 }
 
+pub fn Visit.is_slow(self) -> Bool { @wait > patience }
+
 pub fn Visit.stars(self) -> Int {
   claim 1 <= result <= 5
   claim (result == 5) == (@cold_plates.is_empty() and @wait <= patience)

@@ -1,5 +1,6 @@
 // The night's review: the rating, the cold plates, and the trace of the one that's selected.
 import extra/tui { Frame, Run, Style }
+import ./advice
 import ./night { clock_text, span_text }
 import ./paint { faint, strong }
 import ./review { ColdPlate, Review }
@@ -19,10 +20,8 @@ pub fn draw(edit frame: Frame, report: Review, selected: Size, previous: Int?) {
   plates = report.cold_plates()
   if plates.is_empty() {
     frame.put(1, list_row, "Not one cold plate. Everything was hot at once.", paint.good)
-    slow = report.visits.filter(visit => visit.wait > review.patience)
-    if not slow.is_empty() {
-      was_held = slow.any(visit => visit.was_held_by_limit)
-      tip = if was_held { " Try starting more orders at once." } else { "" }
+    if report.visits.any(visit => visit.is_slow()) {
+      tip = if advice.for_slow_tables(report) is some(text) { " {text}" } else { "" }
       frame.put(1, list_row + 1, "But some tables waited too long.{tip}", paint.warning)
     }
   } else {
@@ -88,7 +87,7 @@ fn draw_tables(edit frame: Frame, report: Review) {
       paint.bad
     }
 
-    wait_style = if visit.wait > review.patience { paint.bad } else { faint }
+    wait_style = if visit.is_slow() { paint.bad } else { faint }
     frame.put(column, tables_row, "T{number + 1}", faint)
     frame.put(column, tables_row + 1, "{stars}★", stars_style)
     frame.put(column, tables_row + 2, "{visit.wait.ceil_div(night.ticks_per_minute)}m", wait_style)
@@ -137,15 +136,5 @@ fn draw_trace(edit frame: Frame, plate: ColdPlate, report: Review) {
     )
   }
 
-  frame.put(
-    1,
-    trace_row + trace_rows + 1,
-    wording.advice(
-      plate.causes[0].holdup,
-      plate.causes[0].item,
-      report.setup,
-      report.highest_limit,
-    ),
-    paint.warning,
-  )
+  frame.put(1, trace_row + trace_rows + 1, advice.for_plate(plate, report), paint.warning)
 }

@@ -1,5 +1,6 @@
 // The screen on which the player organizes the kitchen.
 import extra/tui { Color, Frame, Run, Style }
+import ./advice
 import ./app { Pick }
 import ./crew { Cook }
 import ./paint { side_column }
@@ -8,7 +9,6 @@ import ./room_view
 import ./setup { Problem, Setup }
 import ./station { Station, stoves }
 import ./floor { Tile }
-import ./wording
 
 const covered_color: Color = :numbered(124)
 
@@ -134,16 +134,11 @@ fn draw_notes(edit frame: Frame, last_try: Review?) {
   )
 }
 
-// After a try, this is the advice that its review gave for the most plates.
 fn suggestion(last_try: Review?) -> Text {
   report = last_try
     else return "Get each table's plates up together, so that none goes cold. Press Enter to see how this kitchen copes, or ? for the rules."
-  tips = report.cold_plates()
-    .map(plate => plate.causes[0])
-    .map(cause => wording.advice(cause.holdup, cause.item, report.setup, report.highest_limit))
-  commonest = tips.max_by(tip => tips.count(other => other == tip))
-    else return "Nothing went cold on your last try."
-  "From the review: {commonest}"
+  tip = advice.for_retry(report) else return "Nothing went cold on your last try."
+  "From the review: {tip}"
 }
 
 fn draw_roster(edit frame: Frame, setup: Setup, selected: Pick) {
