@@ -4,6 +4,22 @@ import ./dish { Item }
 import ./review { ColdPlate, Review }
 import ./service { Holdup }
 import ./setup { Limit, Setup }
+import ./station { Station }
+
+// One thing that the player could change.
+type Remedy =
+  | cooler_spot(Cook)
+  | more_breaks(Cook)
+  | fewer_breaks(Cook)
+  | spread_stoves
+  | separate_spots(Cook, Cook)
+  | clear_aisle(Cook)
+  | move_out_of_way(Cook, Station)
+  | another_cook(Station)
+  | skilled_cook(Station)
+  | closer_stations(Cook)
+  | fewer_orders
+  | fewer_orders_for_pans
 
 // A plate's advice is for its main holdup.
 pub fn for_plate(plate: ColdPlate, report: Review) -> Text {
@@ -26,41 +42,81 @@ pub fn for_retry(report: Review) -> Text? {
 // Asks only for what the player could change in `kitchen`, where the holdup happened.
 // `highest_limit` is the most that the limit was in that try.
 fn for_holdup(holdup: Holdup, item: Item, kitchen: Setup, highest_limit: Limit) -> Text {
-  stove = item.stove.name
-  can_add_cook = kitchen.can_add_cook(item.stove)
-  can_start_fewer = highest_limit > 1
-  or_add_cook = if can_add_cook { ", or put another cook on the {stove}" } else { "" }
+  var remedies = remedies_for(holdup, item.stove, kitchen)
+  remedies.retain(remedy => is_possible(remedy, kitchen, highest_limit))
+  if remedies.is_empty() { remedies.push(last_resort(holdup)) }
+  sentence(remedies)
+}
+
+// What would help, in the order that it's offered.
+fn remedies_for(holdup: Holdup, stove: Station, kitchen: Setup) -> List<Remedy> {
   match holdup {
-    :cooling_off(cook, :heat) => match (
-      kitchen.has_cooler_spot(cook),
-      kitchen.can_add_breaks(cook),
-    ) {
-      (true, true) => "Give {cook.title} a cooler spot or more breaks{or_add_cook}."
-      (true, false) => "Give {cook.title} a cooler spot{or_add_cook}."
-      (false, true) => "Give {cook.title} more breaks{or_add_cook}."
-      (false, false) if can_add_cook => "Put another cook on the {stove}."
-      (false, false) => "Spread the stoves farther apart."
-    }
-    :cooling_off(cook, :crowding) if pair_to_separate(kitchen, cook) is some((first, second)) =>
-      "Give {first.title} and {second.title} separate spots."
-    :cooling_off(cook, :collisions | :crowding) => "Clear {cook.title}'s aisle{or_add_cook}."
-    :on_break(cook) => "Give {cook.title} fewer breaks{or_add_cook}."
-    :collision(_, other) =>
-      "Move the spot where {other.title} stands out of the way to the {stove}."
-    :busy(_) if can_add_cook and can_start_fewer =>
-      "Put another cook on the {stove}, or start fewer orders at once."
-    :busy(_) if can_add_cook => "Put another cook on the {stove}."
-    :busy(_) | :no_pan if not can_start_fewer =>
-      panic("one table never needs a fifth cook or a third pan")
-    :busy(_) => "Start fewer orders at once."
-    :no_pan => "Start fewer orders at once, so that tables don't compete for pans."
-    :unfamiliar(_) => "Leave the {stove} to a cook who knows it."
-    :walking(cook) => "Bring {cook.title}'s stations closer to each other, the shelf and the pass."
+    :cooling_off(cook, :heat) => [:cooler_spot(cook), :more_breaks(cook), :another_cook(stove)]
+    :cooling_off(cook, :collisions) => [:clear_aisle(cook), :another_cook(stove)]
+    :cooling_off(cook, :crowding) => crowding_remedies(cook, stove, kitchen)
+    :on_break(cook) => [:fewer_breaks(cook), :another_cook(stove)]
+    :collision(_, other) => [:move_out_of_way(other, stove)]
+    :busy(_) => [:another_cook(stove), :fewer_orders]
+    :no_pan => [:fewer_orders_for_pans]
+    :unfamiliar(_) => [:skilled_cook(stove)]
+    :walking(cook) => [:closer_stations(cook)]
   }
 }
 
 // A cook who can't get onto a shared spot may wait on someone else's, so any pair can be the cause.
-fn pair_to_separate(kitchen: Setup, blamed: Cook) -> (Cook, Cook)? {
+// If no spot is shared, crowding is treated like collisions.
+fn crowding_remedies(blamed: Cook, stove: Station, kitchen: Setup) -> List<Remedy> {
   pairs = kitchen.pairs_sharing_a_spot()
-  pairs.first_where(((first, second)) => first == blamed or second == blamed) else pairs.first()
+  if pairs.is_empty() {
+    return remedies_for(:cooling_off(blamed, :collisions), stove, kitchen)
+  }
+
+  (first, second) = pairs.first_where(pair => pair.0 == blamed or pair.1 == blamed) else pairs[0]
+  [:separate_spots(first, second)]
+}
+
+fn is_possible(remedy: Remedy, kitchen: Setup, highest_limit: Limit) -> Bool {
+  match remedy {
+    :cooler_spot(cook) => kitchen.has_cooler_spot(cook)
+    :more_breaks(cook) => kitchen.can_add_breaks(cook)
+    :another_cook(stove) => kitchen.can_add_cook(stove)
+    :fewer_orders | :fewer_orders_for_pans => highest_limit > 1
+    :fewer_breaks(_) | :spread_stoves | :separate_spots(_, _) | :clear_aisle(_) => true
+    :move_out_of_way(_, _) | :skilled_cook(_) | :closer_stations(_) => true
+  }
+}
+
+// What's left when none of a holdup's remedies is possible, which can happen only with heat.
+fn last_resort(holdup: Holdup) -> Remedy {
+  :cooling_off(_, :heat) = holdup else panic("one table never needs a fifth cook or a third pan")
+  :spread_stoves
+}
+
+fn sentence(remedies: [Remedy]) -> Text {
+  var text = phrase(remedies[0])
+  for remedy in remedies[1..] {
+    // More breaks can only follow a cooler spot, and the two share a verb.
+    text.add(if remedy is :more_breaks(_) { " or more breaks" } else { ", or {phrase(remedy)}" })
+  }
+
+  "{text[..1].upper_ascii()}{text[1..]}."
+}
+
+fn phrase(remedy: Remedy) -> Text {
+  match remedy {
+    :cooler_spot(cook) => "give {cook.title} a cooler spot"
+    :more_breaks(cook) => "give {cook.title} more breaks"
+    :fewer_breaks(cook) => "give {cook.title} fewer breaks"
+    :spread_stoves => "spread the stoves farther apart"
+    :separate_spots(first, second) => "give {first.title} and {second.title} separate spots"
+    :clear_aisle(cook) => "clear {cook.title}'s aisle"
+    :move_out_of_way(cook, stove) =>
+      "move the spot where {cook.title} stands out of the way to the {stove.name}"
+    :another_cook(stove) => "put another cook on the {stove.name}"
+    :skilled_cook(stove) => "leave the {stove.name} to a cook who knows it"
+    :closer_stations(cook) =>
+      "bring {cook.title}'s stations closer to each other, the shelf and the pass"
+    :fewer_orders => "start fewer orders at once"
+    :fewer_orders_for_pans => "start fewer orders at once, so that tables don't compete for pans"
+  }
 }
