@@ -59,22 +59,28 @@ fn Service.why_neglected(self, food: Dish) -> Holdup {
   }
 
   staff = @workers.filter(other => @setup.covers(other.cook, food.item.stove))
+  if @blames_full_stove(food, staff) { return :no_pan }
+
+  match staff.first_where(other => other.is_cooling_off()) {
+    some(absent) if absent.is_on_break => :on_break(absent.cook)
+    some(absent) => :cooling_off(absent.cook, absent.grievance)
+    none => :busy(@setup.cooks_at(food.item.stove)[0])
+  }
+}
+
+// A dish that has no pan is put down to the full stove, unless it's a cook's boiling over that
+// keeps it full: one of its pans needs a cook, all of its `staff` are away, and the first of them
+// boiled over. A break doesn't count, since a cook may take one just because the dish has no pan.
+fn Service.blames_full_stove(self, food: Dish, staff: [Worker]) -> Bool {
+  if not @lacks_pan(food) { return false }
+
   cooking = @pans(food.item.stove).filter(id => @rail.dish(id).stage() == :cooking)
   prove every id: DishId { cooking.has(id) == @is_cooking_on(id, food.item.stove) }
 
-  // A full stove comes first, unless one of its pans needs a cook and they're all in the walk-in.
-  // Even then it comes before a break, which a cook may take just because the dish has no pan.
-  is_stalled = cooking.size < pans_per_stove and staff.all(other => other.is_cooling_off())
-  if @lacks_pan(food) and not is_stalled { return :no_pan }
-  if staff.first_where(other => other.is_cooling_off()) is some(absent) {
-    if absent.is_on_break {
-      return if @lacks_pan(food) { :no_pan } else { :on_break(absent.cook) }
-    }
-
-    return :cooling_off(absent.cook, absent.grievance)
-  }
-
-  :busy(@setup.cooks_at(food.item.stove)[0])
+  is_kept_full_by_temper = cooking.size < pans_per_stove
+    and staff.all(other => other.is_cooling_off())
+    and not staff[0].is_on_break
+  not is_kept_full_by_temper
 }
 
 // Call this between a tick's work and the chef's round, while `due` is still the old plan.
