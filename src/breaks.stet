@@ -30,7 +30,7 @@ spec fn Service.is_coming_up(self, id: DishId) -> Bool {
 
 spec fn Service.has_no_new_break(self, before: Service) -> Bool {
   @workers.size == before.workers.size and every index, person in @workers {
-    if person.is_on_break { before.workers[index].is_on_break }
+    if person.is_on_break() { before.workers[index].is_on_break() }
   }
 }
 
@@ -40,7 +40,7 @@ fn Service.offer_break(edit self) {
   claim @workers.size == old @workers.size
   claim every index, before in old @workers {
     @workers[index] == before
-      or @workers[index].is_on_break
+      or @workers[index].is_on_break()
         and before.task == :idle
         and has_reached_setting(before, @setup)
   }
@@ -54,7 +54,7 @@ fn Service.offer_break(edit self) {
     }
   }
 
-  if @workers.any(person => person.is_on_break) { return }
+  if @workers.any(person => person.is_on_break()) { return }
 
   // The workers are in order of name, and the first wins a tie.
   index = List

@@ -29,8 +29,8 @@ test "a cook who's bumped past boiling on the way to a break is still just on a 
   // Ada runs into Dot, who boils over without waiting for her to come back.
   var service = idle_crew([999, 0, 0, 998])
   service.tick()
-  expect service.worker(:ada).temper() > 1000 and service.worker(:ada).is_on_break
-  while service.worker(:ada).is_on_break { service.tick() }
+  expect service.worker(:ada).temper() > 1000 and service.worker(:ada).is_on_break()
+  while service.worker(:ada).is_on_break() { service.tick() }
   expect service.trips.map(trip => (trip.at, trip.cook)) == [(1, :dot)]
 }
 

@@ -129,6 +129,9 @@ fn Service.hand_out_jobs(edit self) {
     @workers[index].cook == before.cook and (before.task == :idle or @workers[index] == before)
   }
 
+  // Breaks are offered afterward.
+  claim @has_no_new_break(old self)
+
   // No cook is sent to start a dish while one of an older table's that they could start is waiting.
   // Nor do they stay idle.
   claim every index, person in @workers {

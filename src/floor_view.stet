@@ -42,27 +42,23 @@ fn pan_text(dinner: Service, id: DishId) -> Text {
 }
 
 pub fn face(person: Worker) -> Str {
-  if person.is_on_break {
-    return if person.blocked_by is none { "-_-" } else { "O_O" }
-  }
-
-  if person.task == :cooling {
-    return if person.temper() > boiling_point / 2 { ">_<" } else { "-_-" }
-  }
-
-  if person.task == :storming { return ">#<" }
-  if person.blocked_by is not none { return "O_O" }
-  match person.temper() * 4 / boiling_point {
-    0 => "^_^"
-    1 => "o_o"
-    2 => "ò_ó"
-    else => ">_<"
+  match person.task {
+    :to_walk_in(:boiled_over) => ">#<"
+    :in_walk_in(:boiled_over) => if person.temper() > boiling_point / 2 { ">_<" } else { "-_-" }
+    _ if person.blocked_by is not none => "O_O"
+    :to_walk_in(:on_break) | :in_walk_in(:on_break) => "-_-"
+    :idle | :dish(_) => match person.temper() * 4 / boiling_point {
+      0 => "^_^"
+      1 => "o_o"
+      2 => "ò_ó"
+      else => ">_<"
+    }
   }
 }
 
 fn hat(dinner: Service, person: Worker) -> Str {
   if person.blocked_by is not none { return "BUMP!" }
-  if person.task == :storming and not person.is_on_break {
+  if person.task == :to_walk_in(:boiled_over) {
     return if dinner.now % 2 == 0 { "#@%!" } else { "%!#@" }
   }
 
@@ -96,7 +92,7 @@ fn held_mark(food: Dish) -> Str {
 }
 
 fn draw_walk_in(edit frame: Frame, dinner: Service) {
-  for person in dinner.workers.filter(other => other.task == :cooling) {
+  for person in dinner.workers.filter(other => other.task is :in_walk_in(_)) {
     flake = if (dinner.now / 2 + Int(person.cook)) % 2 == 0 { "*" } else { " " }
     style = Style { ..room_view.frost, color: paint.cook_color(person.cook), bold: true }
     room_view.put(

@@ -33,11 +33,11 @@ fn Service.why_neglected(self, food: Dish) -> Holdup {
       and any absent in @workers {
         absent.cook == cook
           and absent.is_cooling_off()
-          and not absent.is_on_break
+          and not absent.is_on_break()
           and absent.grievance == grievance
       }
     :on_break(cook) => @setup.covers(cook, food.item.stove)
-      and any absent in @workers { absent.cook == cook and absent.is_on_break }
+      and any absent in @workers { absent.cook == cook and absent.is_on_break() }
     :busy(cook) => @setup.covers(cook, food.item.stove) and every other in @workers {
       if @setup.covers(other.cook, food.item.stove) { not other.is_cooling_off() }
     }
@@ -62,7 +62,7 @@ fn Service.why_neglected(self, food: Dish) -> Holdup {
   if @blames_full_stove(food, staff) { return :no_pan }
 
   match staff.first_where(other => other.is_cooling_off()) {
-    some(absent) if absent.is_on_break => :on_break(absent.cook)
+    some(absent) if absent.is_on_break() => :on_break(absent.cook)
     some(absent) => :cooling_off(absent.cook, absent.grievance)
     none => :busy(@setup.cooks_at(food.item.stove)[0])
   }
@@ -79,7 +79,7 @@ fn Service.blames_full_stove(self, food: Dish, staff: [Worker]) -> Bool {
 
   is_kept_full_by_temper = cooking.size < pans_per_stove
     and staff.all(other => other.is_cooling_off())
-    and not staff[0].is_on_break
+    and not staff[0].is_on_break()
   not is_kept_full_by_temper
 }
 

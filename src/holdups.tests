@@ -127,7 +127,7 @@ test "the rail blames a full stove ahead of a break" {
     player.app.tick()
     dinner = player.dinner()
     has_slipped = dinner.slips.any(slip => slip.id.ticket == 2 and slip.at == dinner.now)
-    if has_slipped and player.worker(:ada).is_on_break and dinner.pans(:grill).size == 2 { break }
+    if has_slipped and player.worker(:ada).is_on_break() and dinner.pans(:grill).size == 2 { break }
   }
 
   expect player.screen().lines().any(line => line.contains(" T3 ") and line.contains("grill full"))

@@ -4,13 +4,26 @@ import ./kitchens { alone, scrambled, with_habits }
 import ./night { Night }
 import ./service { Service }
 import ./setup { Setup }
+import ./worker { Task }
+
+// The words for a task that the checksums were made with.
+fn as_recorded(task: Task) -> Text {
+  match task {
+    :idle | :dish(_) => "{task}"
+    :to_walk_in(_) => "storming"
+    :in_walk_in(_) => "cooling"
+  }
+}
 
 // Two checksums. The first is of what happened, down to every cook's tile, task and temper in every
 // tick. The second is of what was blamed for it.
 fn fingerprint(kitchen: Setup) -> (u32, u32) {
   var service = Service.new(kitchen, Night { seed: 7, day: :saturday }.orders()), story = ""
   while not service.is_over() {
-    for person in service.workers { story.add("{person.tile} {person.task} {person.temper()} ") }
+    for person in service.workers {
+      story.add("{person.tile} {as_recorded(person.task)} {person.temper()} ")
+    }
+
     service.tick()
   }
 

@@ -55,7 +55,9 @@ pub type Service {
   }
   // No two cooks are on a break at once.
   claim every index, person in @workers {
-    every earlier in 0..index { not (person.is_on_break and @workers[earlier].is_on_break) }
+    every earlier in 0..index {
+      not (person.is_on_break() and @workers[earlier].is_on_break())
+    }
   }
   // There are enough slips to explain the wait of every plate that has been served.
   claim every number, order in @rail.tickets {
@@ -145,7 +147,7 @@ pub fn Service.tick(edit self) {
   // A cook begins a break only with no job, and a temper that has reached the player's setting.
   claim @workers.size == old @workers.size
   claim every index, before in old @workers {
-    if @workers[index].is_on_break and not before.is_on_break {
+    if @workers[index].is_on_break() and not before.is_on_break() {
       before.task == :idle and has_reached_setting(before, @setup)
     }
   }

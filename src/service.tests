@@ -209,22 +209,24 @@ fn Service.stove_of(self, id: DishId) -> Station { @rail.dish(id).item.stove }
 // Breaks begin and end just when they should, one at a time, and each is recorded.
 fn check_breaks(tick: Tick) {
   Tick { dealt, after, .. } = tick
-  is_taken = dealt.workers.any(other => other.is_on_break)
+  is_taken = dealt.workers.any(other => other.is_on_break())
   next = dealt.workers
     .filter(person => not is_taken and dealt.qualifies_for_break(person))
     .sorted_by(person => (-person.temper(), person.cook.title))
     .first_items(1)
     .map(person => person.cook)
   expect after.breaks == dealt.breaks + next.map(cook => Break { at: after.now, cook })
-  expect after.workers.count(person => person.is_on_break) <= 1
+  expect after.workers.count(person => person.is_on_break()) <= 1
   for index, person in after.workers {
     was = dealt.workers[index]
-    expect person.is_on_break
-      == (next.has(person.cook) or was.is_on_break and person.is_cooling_off())
+    expect person.is_on_break()
+      == (next.has(person.cook) or was.is_on_break() and person.is_cooling_off())
 
     // They set off in that same tick.
     if next.has(person.cook) {
-      expect person.tile != was.tile or person.blocked_by is not none or person.task == :cooling
+      expect person.tile != was.tile
+        or person.blocked_by is not none
+        or person.task is :in_walk_in(_)
     }
   }
 }
@@ -267,7 +269,7 @@ fn check_work(tick: Tick) {
   for index, moved in after.workers {
     from = excused.workers[index].tile
     expect after.setup.layout.is_floor(moved.tile)
-    if moved.task == :cooling { expect moved.tile == floor.door }
+    if moved.task is :in_walk_in(_) { expect moved.tile == floor.door }
     expect (moved.tile.x - from.x).abs() + (moved.tile.y - from.y).abs() <= 1
   }
 
@@ -299,7 +301,7 @@ fn check_steps(tick: Tick) {
   var others = excused.workers, bumped = List<Tile>()
   for index, moved in after.workers {
     was = excused.workers[index]
-    taken = others.filter(other => other.cook != was.cook and other.task != :cooling)
+    taken = others.filter(other => other.cook != was.cook and other.task is not :in_walk_in(_))
     is_taken = taken.any(other => other.tile == moved.tile)
     if moved.tile != was.tile and is_taken { expect was.blocked_by is not none }
     if moved.blocked_by is some(cook) {
@@ -334,7 +336,7 @@ fn check_strolls(tick: Tick) {
 fn Service.expected_stroll(self, index: Size) -> Tile {
   idler = @workers[index]
   place = @idle_destination(index) else return idler.tile
-  others = @workers.filter(other => other.cook != idler.cook and other.task != :cooling)
+  others = @workers.filter(other => other.cook != idler.cook and other.task is not :in_walk_in(_))
   settled = others
     .filter(other => other.task == :idle and other.tile == @setup.waiting_spot(other.cook))
     .map(other => other.tile)
@@ -394,7 +396,7 @@ fn check_slips(tick: Tick) {
     match slip.holdup {
       :cooling_off(cook, _) | :on_break(cook) => {
         expect staff.first_where(other => other.is_cooling_off())?.cook == cook
-        expect excused.worker(cook).is_on_break == (slip.holdup == :on_break(cook))
+        expect excused.worker(cook).is_on_break() == (slip.holdup == :on_break(cook))
         if slip.holdup is :cooling_off(_, grievance) {
           expect before.worker(cook).is_cooling_off()
           expect before.trips.last_where(trip => trip.cook == cook)?.grievance == grievance
@@ -430,7 +432,7 @@ fn check_slips(tick: Tick) {
         expect lacks_pan
           and (cooking == 2
             or staff.any(other => not other.is_cooling_off())
-            or staff[0].is_on_break)
+            or staff[0].is_on_break())
       }
       :unfamiliar(cook) => {
         expect its_cook == cook and food.stage() is :prepping | :plating
@@ -476,7 +478,7 @@ fn check_tempers(tick: Tick) {
     }
 
     if was.is_cooling_off() and not person.is_cooling_off() {
-      expect was.task == :cooling and was.temper() <= 50 and person.task == :idle
+      expect was.task is :in_walk_in(_) and was.temper() <= 50 and person.task == :idle
     }
   }
 
@@ -491,7 +493,7 @@ fn check_tempers(tick: Tick) {
 // What a cook's temper should be after a tick in which they had this many collisions.
 fn expected_temper(was: Worker, after: Service, bumps: Int) -> Int {
   person = after.worker(was.cook)
-  var temper = if was.task == :cooling { max(was.temper() - 50, 0) } else { was.temper() }
+  var temper = if was.task is :in_walk_in(_) { max(was.temper() - 50, 0) } else { was.temper() }
   temper += bumps * (40 * was.cook.bump_percent / 100)
   if was.is_cooling_off() and person.is_cooling_off() { return temper }
 
@@ -506,6 +508,7 @@ fn expected_temper(was: Worker, after: Service, bumps: Int) -> Int {
   change = if excess > 0 { max(excess * was.cook.heat_percent / 100, 1) } else { excess }
   if change > 0 or temper < 1000 { temper = max(temper + change, 0) }
 
-  crowd = after.workers.count(other => other.tile == person.tile and other.task != :cooling)
+  crowd =
+    after.workers.count(other => other.tile == person.tile and other.task is not :in_walk_in(_))
   if crowd > 1 { temper + 8 * was.cook.bump_percent / 100 } else { temper }
 }

@@ -50,11 +50,13 @@ fn draw_remarks(edit frame: Frame, dinner: Service) {
 
 fn crew_row(dinner: Service, person: Worker) -> List<Run> {
   filled = min(person.temper(), boiling_point) * temper_bar_columns / boiling_point
-  mood = match filled {
-    _ if person.task == :cooling or person.is_on_break => paint.cold
-    0..=4 => paint.good
-    5..=7 => paint.warning
-    else => paint.bad
+  mood = match person.task {
+    :to_walk_in(:on_break) | :in_walk_in(_) => paint.cold
+    :idle | :dish(_) | :to_walk_in(:boiled_over) => match filled {
+      0..=4 => paint.good
+      5..=7 => paint.warning
+      else => paint.bad
+    }
   }
 
   [
@@ -73,10 +75,10 @@ fn crew_row(dinner: Service, person: Worker) -> List<Run> {
 
 fn activity(dinner: Service, person: Worker) -> Text {
   match person.task {
-    _ if person.is_on_break => "on a break"
     :idle => "waiting"
-    :storming => "storming off"
-    :cooling => "cooling off"
+    :to_walk_in(:boiled_over) => "storming off"
+    :in_walk_in(:boiled_over) => "cooling off"
+    :to_walk_in(:on_break) | :in_walk_in(:on_break) => "on a break"
     :dish(id) => {
       food = dinner.rail.dish(id)
       verb = match food.stage() {

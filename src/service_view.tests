@@ -38,7 +38,7 @@ test "service shows a cook storming off, a pan to plate, the plates on the pass 
 test "a cook who's cooling off is drawn inside the walk-in" {
   var player = Player.new()
   _ = player.press("\r")
-  while player.worker(:bo).task != :cooling { player.app.tick() }
+  while player.worker(:bo).task is not :in_walk_in(_) { player.app.tick() }
   screen = player.screen()
   expect walk_in_row_on(screen, :bo) == "Bo   >_<"
   expect crew_row_on(screen, :bo).contains("cooling off")
@@ -49,13 +49,13 @@ test "a cook on a break says so, and never looks furious, even at 80%" {
   _ = player.press("Bt\r")
   while player.dinner().breaks.is_empty() { player.app.tick() }
   expect player.screen().contains("Bo: Taking five.")
-  while player.worker(:bo).is_on_break {
+  while player.worker(:bo).is_on_break() {
     screen = player.screen()
     bo = player.worker(:bo)
     expect crew_row_on(screen, :bo).contains("on a break")
     face = if bo.blocked_by is none { "-_-" } else { "O_O" }
     expect crew_row_on(screen, :bo).contains("Bo   {face}")
-    if bo.task == :cooling {
+    if bo.task is :in_walk_in(_) {
       expect walk_in_row_on(screen, :bo) == "Bo   -_-"
     } else {
       figure = tile_on(screen, bo.tile.x, bo.tile.y).join(" ")

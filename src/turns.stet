@@ -28,12 +28,12 @@ fn Service.take_turn(edit self, index: Size, edit holdups: Map<DishId, Holdup>) 
   match @workers[index].task {
     :idle => if @idle_destination(index) is some(place) { @stroll(index, place) }
     :dish(id) => if @attend(index, id) is some(holdup) { holdups[id] = holdup }
-    :storming => if @workers[index].tile == floor.door {
+    :to_walk_in(_) => if @workers[index].tile == floor.door {
       @workers[index].enter_walk_in()
     } else {
       @push_toward(index, :walk_in)
     }
-    :cooling => @workers[index].cool_down()
+    :in_walk_in(_) => @workers[index].cool_down()
   }
 }
 
@@ -64,7 +64,7 @@ fn Service.attend(edit self, index: Size, id: DishId) -> Holdup? {
 pub fn Service.workers_at(self, tile: Tile) -> List<Size> {
   List
     .filled_by(@workers.size, index => Size(index))
-    .filter(index => @workers[index].tile == tile and @workers[index].task != :cooling)
+    .filter(index => @workers[index].tile == tile and @workers[index].task is not :in_walk_in(_))
 }
 
 fn Service.first_empty(self, tiles: [Tile]) -> Tile? {

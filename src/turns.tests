@@ -87,11 +87,11 @@ fn until_bo_storms_off(take setup: Setup) -> Service {
 test "a cook who boils over goes to the walk-in, and comes back calm" {
   var service = until_bo_storms_off(Setup.new())
   expect service.worker(:bo).temper() >= worker.boiling_point
-  while service.worker(:bo).task == :storming { service.tick() }
-  expect service.worker(:bo).task == :cooling and service.worker(:bo).tile == floor.door
+  while service.worker(:bo).task == :to_walk_in(:boiled_over) { service.tick() }
+  expect service.worker(:bo).task is :in_walk_in(_) and service.worker(:bo).tile == floor.door
 
   entered = service.now
-  while service.worker(:bo).task == :cooling { service.tick() }
+  while service.worker(:bo).task is :in_walk_in(_) { service.tick() }
   expect service.now - entered >= 20 and service.worker(:bo).temper() < 50
 }
 
@@ -101,7 +101,7 @@ test "a cook who boils over with full hands still goes, even if it's cool at the
   :dish(id) = service.worker(:dot).task else panic("Dot is holding a dish")
   while service.rail.dish(id).is_in_hand() { service.tick() }
   dot = service.worker(:dot)
-  expect dot.task == :storming
+  expect dot.task == :to_walk_in(:boiled_over)
 
   // A single tick of settling there would have taken her below boiling.
   expect dot.temper() == 1001 and service.setup.layout.heat(dot.tile, service.lit_stoves()) == 0

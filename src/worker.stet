@@ -14,9 +14,10 @@ const elbow_points = 8
 // A temper often settles by a single point, so its causes' shares of that need a finer unit.
 const grains_per_point = 1_000_000
 
-// A cook who is `storming` is on the way to the walk-in, and one who is `cooling` is inside it.
-// That goes for a break too.
-pub type Task = idle | dish(DishId) | storming | cooling
+// Why a cook has left their work for the walk-in.
+pub type Absence = boiled_over | on_break
+
+pub type Task = idle | dish(DishId) | to_walk_in(Absence) | in_walk_in(Absence)
 
 pub type Grievance = heat | collisions | crowding
 
@@ -24,7 +25,6 @@ pub type Worker {
   pub readonly cook: Cook,
   pub readonly tile: Tile,
   pub readonly task: Task = :idle,
-  pub readonly is_on_break: Bool = false,
   points: Size = 0,
   // How much of that temper came from the heat, and from sharing a tile. The rest came from bumps.
   heat_grains: Size = 0,
@@ -34,15 +34,15 @@ pub type Worker {
   // Who they've just run into. They squeeze past on their next step.
   pub readonly blocked_by: Cook? = none,
 }
-  // A cook who's on a break counts as cooling off.
-  claim if @is_on_break { @task is :storming | :cooling }
   // A break lasts until the cook is completely calm.
   claim every pub method {
-    if old @is_on_break and not @is_on_break { @points == 0 }
+    if (old self).is_on_break() and not @is_on_break() { @points == 0 }
   }
   // Once a cook has boiled over, only the walk-in calms them.
   claim every pub method {
-    if old @points >= boiling_point and old @task != :cooling { @points >= boiling_point }
+    if old @points >= boiling_point and (old @task) is not :in_walk_in(_) {
+      @points >= boiling_point
+    }
   }
 
 pub fn Worker.new(cook: Cook, tile: Tile) -> Worker { Worker { cook, tile } }
@@ -50,9 +50,16 @@ pub fn Worker.new(cook: Cook, tile: Tile) -> Worker { Worker { cook, tile } }
 pub fn Worker.temper(self) -> Int { @points }
 
 pub fn Worker.is_cooling_off(self) -> Bool {
-  claim result == (@task == :storming or @task == :cooling)
+  claim result == (@task is :to_walk_in(_) or @task is :in_walk_in(_))
 
-  @task is :storming | :cooling
+  @task is :to_walk_in(_) | :in_walk_in(_)
+}
+
+pub fn Worker.is_on_break(self) -> Bool {
+  // A cook who's on a break counts as cooling off.
+  claim if result { @is_cooling_off() }
+
+  @task is :to_walk_in(:on_break) | :in_walk_in(:on_break)
 }
 
 pub fn Worker.take_job(edit self, id: DishId) {
@@ -121,9 +128,10 @@ fn Worker.main_grievance(self) -> Grievance {
 
 // Drops any job, which another cook of that station can then pick up.
 pub fn Worker.storm_off(edit self) {
+  proved require not @is_cooling_off()
   claim @is_cooling_off()
 
-  @task = :storming
+  @task = :to_walk_in(:boiled_over)
   @grievance = @main_grievance()
   @blocked_by = none
 }
@@ -131,23 +139,23 @@ pub fn Worker.storm_off(edit self) {
 pub fn Worker.begin_break(edit self) {
   proved require @task == :idle
 
-  @task = :storming
-  @is_on_break = true
+  @task = :to_walk_in(:on_break)
 }
 
-pub fn Worker.enter_walk_in(edit self) { @task = :cooling }
+pub fn Worker.enter_walk_in(edit self) {
+  proved require @task is :to_walk_in(_)
+
+  if @task is :to_walk_in(absence) { @task = :in_walk_in(absence) }
+}
 
 pub fn Worker.cool_down(edit self) {
-  proved require @task == :cooling
+  proved require @task is :in_walk_in(_)
 
   // Nobody comes back before they're calm.
   claim @task == if @temper() == 0 { :idle } else { old @task }
 
   @calm_down(walk_in_relief)
-  if @temper() == 0 {
-    @task = :idle
-    @is_on_break = false
-  }
+  if @temper() == 0 { @task = :idle }
 }
 
 test "the same heat and the same bump wear different cooks down differently" {
