@@ -17,7 +17,12 @@ pub type Fixture = walk_in | pass | sink | pillar | wall
 
 // Cooks enter the walk-in from `door`, and set plates on the pass from `pass_spots`.
 pub const door = Tile { x: 1, y: 2 }
-pub const pass_spots: List<Tile> = [Tile { x: 6, y: 1 }, Tile { x: 6, y: 2 }, Tile { x: 6, y: 3 }]
+
+pub const tiles_beside_pass: List<Tile> = [
+  Tile { x: 6, y: 1 },
+  Tile { x: 6, y: 2 },
+  Tile { x: 6, y: 3 },
+]
 
 pub const tiles: List<Tile> =
   List.filled_by(columns * rows, i => Tile { x: i % columns, y: i / columns })
@@ -47,7 +52,7 @@ table turned(direction: Direction) -> Direction {
 pub data Placement { tile: Tile, facing: Direction }
 
 // The tile that a cook stands on to use the station.
-pub fn Placement.spot(self) -> Tile { @tile.next(@facing) }
+pub fn Placement.front(self) -> Tile { @tile.next(@facing) }
 
 pub type Layout { placements: [Placement; 6] }
 
@@ -67,7 +72,7 @@ pub fn Layout.new() -> Layout {
 
 pub fn Layout.placement(self, station: Station) -> Placement { @placements[Int(station)] }
 
-pub fn Layout.spot(self, station: Station) -> Tile { @placement(station).spot() }
+pub fn Layout.front(self, station: Station) -> Tile { @placement(station).front() }
 
 pub fn Layout.station_at(self, tile: Tile) -> Station? {
   Station.all.first_where(station => @placement(station).tile == tile)
@@ -91,20 +96,20 @@ pub fn Layout.next_floor(self, from: Tile, direction: Direction) -> Tile? {
 // Moves a station to the next tile that can take it, hopping over any that can't.
 pub fn Layout.move(edit self, station: Station, direction: Direction) {
   var tile = @placement(station).tile.next(direction)
-  while not @is_floor(tile) or tile == door or pass_spots.has(tile) {
+  while not @is_floor(tile) or tile == door or tiles_beside_pass.has(tile) {
     if tile.fixture() == :wall { return }
     tile = tile.next(direction)
   }
 
   @placements[Int(station)].tile = tile
-  if not @is_floor(@spot(station)) { @turn(station) }
+  if not @is_floor(@front(station)) { @turn(station) }
 }
 
 // Turns a station clockwise to the next side that has floor. One that's boxed in stays as it was.
 pub fn Layout.turn(edit self, station: Station) {
   for _ in Direction.all {
     @placements[Int(station)].facing = turned(@placement(station).facing)
-    if @is_floor(@spot(station)) { return }
+    if @is_floor(@front(station)) { return }
   }
 }
 

@@ -33,6 +33,6 @@ test "every station has a tile of its own, clear of the door and the pass" (edit
   for station in Station.all {
     tile = layout.placement(station).tile
     expect layout.station_at(tile) == station and tile.fixture() is none
-    expect tile != door and not pass_spots.has(tile)
+    expect tile != door and not tiles_beside_pass.has(tile)
   }
 }

@@ -109,7 +109,7 @@ fn draw_walk_in(edit frame: Frame, dinner: Service) {
 fn draw_pass(edit frame: Frame, dinner: Service) {
   var row = 1
   for number, order in dinner.rail.tickets {
-    if not order.is_open() or order.plates.is_empty() or row == 3 * floor.pass_spots.size {
+    if not order.is_open() or order.plates.is_empty() or row == 3 * floor.tiles_beside_pass.size {
       continue
     }
 

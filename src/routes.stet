@@ -17,8 +17,8 @@ pub fn Routes.new(layout: Layout, waiting_spots: [Tile] = []) -> Routes {
 
 fn goals(layout: Layout, place: Place) -> List<Tile> {
   match place {
-    :station(station) => [layout.spot(station)]
-    :pass => floor.pass_spots
+    :station(station) => [layout.front(station)]
+    :pass => floor.tiles_beside_pass
     :walk_in => [floor.door]
     :waiting_spot(spot) => [spot]
   }

@@ -265,10 +265,10 @@ fn Service.call_orders(edit self) {
 }
 
 fn Service.new_dish(self, item: Item) -> Dish {
-  stove = @setup.layout.spot(item.stove)
+  front = @setup.layout.front(item.stove)
   Dish {
     item,
-    haul: @routes.distance(stove, :station(:shelf)),
-    carry: @routes.distance(stove, :pass),
+    haul: @routes.distance(front, :station(:shelf)),
+    carry: @routes.distance(front, :pass),
   }
 }

@@ -288,9 +288,9 @@ fn check_work(tick: Tick) {
         other => after.setup.covers(other.cook, food.item.stove) and not was_cooling.has(other.cook)
       )
       .map(other => other.tile)
-    if was.stage() == :unstarted { expect tiles.has(layout.spot(:shelf)) }
-    if was.stage() is :prepping | :plating { expect tiles.has(layout.spot(food.item.stove)) }
-    if food.stage() == :ready { expect tiles.any(tile => floor.pass_spots.has(tile)) }
+    if was.stage() == :unstarted { expect tiles.has(layout.front(:shelf)) }
+    if was.stage() is :prepping | :plating { expect tiles.has(layout.front(food.item.stove)) }
+    if food.stage() == :ready { expect tiles.any(tile => floor.tiles_beside_pass.has(tile)) }
   }
 }
 
@@ -349,7 +349,7 @@ fn Service.expected_stroll(self, index: Size) -> Tile {
 // shares nothing with the routes that the cooks use.
 fn first_steps(layout: floor.Layout, from: Tile, to: Place, avoided: [Tile]) -> List<Tile> {
   goals: List<Tile> = match to {
-    :station(station) => [layout.spot(station)]
+    :station(station) => [layout.front(station)]
     :waiting_spot(spot) => [spot]
     :pass | :walk_in => panic("an idle cook has no business there")
   }
@@ -437,7 +437,7 @@ fn check_slips(tick: Tick) {
       :unfamiliar(cook) => {
         expect its_cook == cook and food.stage() is :prepping | :plating
         expect not cook.knows(food.item.stove)
-        expect after.worker(cook).tile == after.setup.layout.spot(food.item.stove)
+        expect after.worker(cook).tile == after.setup.layout.front(food.item.stove)
       }
       :walking(cook) => {
         expect after.worker(cook).tile != before.worker(cook).tile

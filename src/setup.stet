@@ -63,7 +63,7 @@ pub fn Setup.change_limit(edit self, change: Int) {
 // Where a cook waits when there's nothing to do. Returns none if they have the night off.
 pub fn Setup.waiting_spot(self, cook: Cook) -> Tile? {
   first_stove = try stoves.first_where(stove => @covers(cook, stove))
-  @moved_spots.get(cook) else @layout.spot(first_stove)
+  @moved_spots.get(cook) else @layout.front(first_stove)
 }
 
 // The pairs of working cooks who have the same spot, in order of name.
@@ -160,7 +160,7 @@ test "the pass can't be walled off" {
   for _ in 0..3 { setup.layout.move(:oven, :right) }
   for station in stoves {
     for _ in 0..3 {
-      if setup.layout.spot(station).x != 4 { setup.layout.turn(station) }
+      if setup.layout.front(station).x != 4 { setup.layout.turn(station) }
     }
   }
 

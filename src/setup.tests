@@ -5,7 +5,7 @@ test "a waiting spot follows the front of the cook's first stove" {
   setup.layout.move(:fryer, :right)
   expect setup.waiting_spot(:cruz) == Tile { x: 6, y: 1 }
   setup.toggle(:cruz, :fryer)
-  expect setup.waiting_spot(:cruz) == setup.layout.spot(:pots)
+  expect setup.waiting_spot(:cruz) == setup.layout.front(:pots)
 }
 
 test "a moved spot stays put until it's reset, even if it was moved back to the stove" {
@@ -29,7 +29,7 @@ test "a spot jumps fixtures and stations, and any floor tile will do" {
   expect spot_after(:ada, [:down]) == Tile { x: 3, y: 3 }
   expect spot_after(:ada, [:down, :down, :right]) == Tile { x: 5, y: 4 }
   expect spot_after(:dot, [:down, :left]) == floor.door
-  expect spot_after(:cruz, [:right]) == floor.pass_spots[0]
+  expect spot_after(:cruz, [:right]) == floor.tiles_beside_pass[0]
   expect spot_after(:ada, [:right]) == spot_after(:bo, [])
 }
 

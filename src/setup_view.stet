@@ -49,13 +49,13 @@ fn draw_plan(edit frame: Frame, setup: Setup, selected: Pick) {
   room_view.draw_room(edit frame, setup.layout, stoves)
   for tile in floor.tiles.filter(tile => setup.layout.is_floor(tile)) {
     heat = setup.layout.heat(tile, stoves)
-    is_spot = Station.all.any(station => setup.layout.spot(station) == tile)
+    is_front = Station.all.any(station => setup.layout.front(station) == tile)
     style = Style {
-      color: :numbered(if is_spot { 231 } else { 244 }),
+      color: :numbered(if is_front { 231 } else { 244 }),
       background: room_view.floor_color(tile, heat),
     }
 
-    label = if is_spot { "[{heat}°]" } else if heat > 0 { "{heat}°" } else { "" }
+    label = if is_front { "[{heat}°]" } else if heat > 0 { "{heat}°" } else { "" }
     room_view.fill(edit frame, tile, ["", label], style)
   }
 

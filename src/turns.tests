@@ -60,7 +60,7 @@ test "two cooks are annoyed for as long as they share a tile" {
   var kitchen = Setup.new()
   kitchen.layout.move(:fryer, :down)
   kitchen.layout.turn(:fryer)
-  expect kitchen.layout.spot(:fryer) == kitchen.layout.spot(:range)
+  expect kitchen.layout.front(:fryer) == kitchen.layout.front(:range)
 
   var service = Service.new(kitchen, [Order { at: 100, items: [:mussels] }])
   for _ in 0..10 { service.tick() }
