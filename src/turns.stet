@@ -117,7 +117,7 @@ fn Service.wear_down(edit self) {
 
     tile = @workers[index].tile
     @workers[index].feel_heat(@setup.layout.heat(tile, lit))
-    if @workers_at(tile).size > 1 { @workers[index].feel_elbow() }
+    if @workers_at(tile).size > 1 { @workers[index].feel_crowding() }
 
     // However angry they are, they put down what they're holding first.
     has_full_hands = @workers[index].task is :dish(id) and @rail.dish(id).is_in_hand()

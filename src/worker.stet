@@ -5,11 +5,11 @@ import ./floor { Tile }
 
 pub const boiling_point = 1000
 
-// These are in points of temper. The walk-in, heat and elbows act once a tick.
+// These are in points of temper. The walk-in, heat and crowding act once a tick.
 const walk_in_relief = 50
 pub const bearable_heat = 3
 const bump_points = 40
-const elbow_points = 8
+const crowding_points = 8
 
 // A temper often settles by a single point, so its causes' shares of that need a finer unit.
 const grains_per_point = 1_000_000
@@ -28,7 +28,7 @@ pub type Worker {
   points: Size = 0,
   // How much of that temper came from the heat, and from sharing a tile. The rest came from bumps.
   heat_grains: Size = 0,
-  elbow_grains: Size = 0,
+  crowding_grains: Size = 0,
   // What did the most to send them to the walk-in, the last time that they boiled over.
   pub readonly grievance: Grievance = :heat,
   // Who they've just run into. They squeeze past on their next step.
@@ -93,12 +93,12 @@ pub fn Worker.feel_bump(edit self) {
   @points += bump_points * @cook.bump_percent / 100
 }
 
-pub fn Worker.feel_elbow(edit self) {
+pub fn Worker.feel_crowding(edit self) {
   claim @temper() > old @temper()
 
-  rise = elbow_points * @cook.bump_percent / 100
+  rise = crowding_points * @cook.bump_percent / 100
   @points += rise
-  @elbow_grains += rise * grains_per_point
+  @crowding_grains += rise * grains_per_point
 }
 
 pub fn Worker.run_into(edit self, other: Cook) {
@@ -115,15 +115,15 @@ pub fn Worker.step_to(edit self, tile: Tile) {
 fn Worker.calm_down(edit self, relief: Size) {
   after = max(@points - relief, 0)
   @heat_grains = if after == 0 { 0 } else { @heat_grains * after / @points }
-  @elbow_grains = if after == 0 { 0 } else { @elbow_grains * after / @points }
+  @crowding_grains = if after == 0 { 0 } else { @crowding_grains * after / @points }
   @points = after
 }
 
 // The heat is weighed against the other two parts together.
 fn Worker.main_grievance(self) -> Grievance {
-  bump_grains = @points * grains_per_point - @heat_grains - @elbow_grains
-  if @heat_grains >= bump_grains + @elbow_grains { return :heat }
-  if @elbow_grains > bump_grains { :crowding } else { :collisions }
+  bump_grains = @points * grains_per_point - @heat_grains - @crowding_grains
+  if @heat_grains >= bump_grains + @crowding_grains { return :heat }
+  if @crowding_grains > bump_grains { :crowding } else { :collisions }
 }
 
 // Drops any job, which another cook of that station can then pick up.

@@ -23,7 +23,7 @@ test "whatever a cook goes through, the larger part of their temper gets the bla
     if rng.chance(0.04) { person.feel_bump() }
     bumped = F64(person.temper())
     from_bumps += bumped - warmed
-    if rng.chance(sharing_chance) { person.feel_elbow() }
+    if rng.chance(sharing_chance) { person.feel_crowding() }
     from_sharing += F64(person.temper()) - bumped
 
     var leaver = copy person
@@ -41,7 +41,7 @@ test "whatever a cook goes through, the larger part of their temper gets the bla
 fn ada_grievance(bumps: Int, shared_ticks: Int, hot_ticks: Int, cool_ticks: Int) -> Grievance {
   var ada = Worker.new(:ada, floor.door)
   for _ in 0..bumps { ada.feel_bump() }
-  for _ in 0..shared_ticks { ada.feel_elbow() }
+  for _ in 0..shared_ticks { ada.feel_crowding() }
   for _ in 0..hot_ticks { ada.feel_heat(4) }
   for _ in 0..cool_ticks { ada.feel_heat(2) }
   ada.storm_off()
