@@ -95,7 +95,7 @@ pub fn Service.new(take setup: Setup, take orders: List<Order>) -> Service {
     workers,
   }
 
-  service.call_orders()
+  service.run_chefs_round()
   service
 }
 
@@ -172,7 +172,7 @@ pub fn Service.tick(edit self) {
 
   @record_slips(holdups)
   @wear_down()
-  @call_orders()
+  @run_chefs_round()
 }
 
 pub fn Service.run_to_close(edit self) {
@@ -206,7 +206,7 @@ pub fn Service.change_limit(edit self, change: Int) {
   }
 
   @rail.change_limit(change)
-  @call_orders()
+  @run_chefs_round()
 }
 
 fn Service.record_queue(edit self) {
@@ -238,7 +238,9 @@ fn Service.simmer_pans(edit self) {
   }
 }
 
-fn Service.call_orders(edit self) {
+// Takes the orders that have come in, serves the tables that are ready, starts what the limit
+// allows and revises every plan.
+fn Service.run_chefs_round(edit self) {
   proved require @explains_new_plans()
   claim @is_between_ticks()
   claim every id: DishId {
