@@ -15,7 +15,7 @@ pub table Direction | dx: Int | dy: Int {
 
 pub type Fixture = walk_in | pass | sink | pillar | wall
 
-// Cooks enter the walk-in from `door`, and set plates on the pass from `pass_spots`.
+// Cooks enter the walk-in from `door`, and set plates on the pass from `tiles_beside_pass`.
 pub const door = Tile { x: 1, y: 2 }
 
 pub const tiles_beside_pass: List<Tile> = [
