@@ -138,6 +138,7 @@ pub fn Worker.storm_off(edit self) {
 
 pub fn Worker.begin_break(edit self) {
   proved require @task == :idle
+  claim @is_on_break()
 
   @task = :to_walk_in(:on_break)
 }
