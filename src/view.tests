@@ -1,6 +1,8 @@
 // The terminal's size, and going from one screen to the next.
 import ./player { Player, down, escape }
-import ./screens { headline_on, listed_plate_on, summary_on, tip_on, title_on }
+import ./screens {
+  advice_on, headline_on, holdup_on, listed_plate_on, summary_on, tip_on, title_on,
+}
 
 test "a terminal that's too small gets a message, and q still quits" {
   var player = Player.new()
@@ -48,6 +50,20 @@ test "a night can be tried again for comparison, or left for the next in the sam
   screen = player.press("n")
   expect screen.contains("Wednesday · 10 tables") and screen.contains("- 2 +")
   expect not player.press("\rs").contains("Last try")
+}
+
+test "the first night in README.md goes as it's shown" {
+  var player = Player.new(7)
+  first = player.press("\rs")
+  expect summary_on(first) == "2.3 14 of 30 plates cold · 73 collisions · 8 trips to the walk-in"
+  expect headline_on(first) == "The guests are checking their watches."
+  expect first.contains("T2's gratin was up at 6:16, and sat for 5m30:")
+  expect holdup_on(first, 0) == "3m40 Ada was cooling off from collisions"
+  expect advice_on(first) == "Clear Ada's aisle, or put another cook on the grill."
+
+  retry = player.press("rD{down}\rs")
+  expect summary_on(retry) == "4.3 3 of 30 plates cold · 78 collisions · 7 trips to the walk-in"
+  expect headline_on(retry) == "The dining room is humming.  Last try: 2.3"
 }
 
 test "another try has the same orders, and starts afresh" {
