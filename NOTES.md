@@ -13,51 +13,69 @@ None.
 6. If the kitchen is allowed to open, the night ends with every table served.
 7. A cook is never sent to start a dish while an older table's dish, on a stove that they cover, is
    left waiting with its start time come and a pan free.
-8. The review never advises a cook whom I can't add, or a limit that I can't set.
+8. The review never advises a cook whom I can't add, a limit that I can't set, or a cooler spot that
+   doesn't exist.
 9. No two cooks are ever on a break at once.
 10. A cook begins a break only with no job, and with a temper that has reached the setting that I
     chose.
 11. An idle cook never waits behind a cook who's idle at their own spot when there's a way round
     such cooks.
-12. A break is never blamed for a tick in which the dish had no pan to start in.
-13. Nobody's cooling off is blamed for an unstarted dish while both of its stove's pans are cooking.
-14. The review never advises a cooler spot that doesn't exist.
+12. A break is never blamed for a tick in which the dish had no pan to start in, and nobody's cooling
+    off is blamed for an unstarted dish while both of its stove's pans are cooking.
 
 ## Other rules
+
+### Nights and orders
+- Service moves in ticks of ten seconds. It waits while the help is open, or the terminal is too small.
 - A night has 9 tables on Tuesday, rising to 14 on Saturday, seated from six to seven. Then a new week
-  begins with other guests. You can go on whatever your rating, and nothing is saved.
+  begins with other guests. Nothing is saved.
 - A table has two to four guests, never needs more than a stove's two pans, and never walks out.
-- A plate is cold after more than 3 minutes on the pass. It's still served, and never remade.
-- A table gives 5 stars, less 2 for each cold plate, and less 1 for each 4 minutes or part of that
-  beyond a 25-minute wait, down to 1. The night's rating is the average, rounded down to a tenth.
-- An order is one table's whole ticket. It counts toward the limit from when the chef starts it until
-  it's served.
-- The limit is from 1 to 10, which is the number of pans. Waiting orders are started oldest first.
-- During service, paused or not, the limit can be raised or lowered by one, but not below the number
-  of started orders. If a raise makes room, the oldest waiting order is started and timed right then.
-- A limit that's changed during service lasts for the rest of that try, even if you skip to the
-  review. A retry, an abandoned night and the next night go back to the limit that you opened with.
+- A cold plate is still served, and never remade.
+- An order counts toward the limit from when the chef starts it until it's served. A change to the
+  limit during service, paused or not, starts and times any order that it makes room for right then.
+  It lasts for the rest of that try, even if you skip to the review, but a retry, an abandoned night
+  and the next night go back to the limit that you opened with.
+
+### The kitchen
 - The kitchen can't open until every stove has a cook, and there's a way from the walk-in to the pass,
   to the front of every station and to each working cook's waiting spot. A spot is reported only if
   nothing else is wrong, in order of name. No station can stand at the walk-in's door or the pass.
-- A cook begins the night at their waiting spot, and goes back there when no job is coming up. It
-  follows the front of their first stove until it's moved, and then stays put until it's reset.
-- An arrow moves a spot to the next floor tile that way, if there is one, even the door, one at the
-  pass or another cook's. It does nothing for a cook who has the night off.
-- Spots and break settings last through retries, later nights and nights off. On a night off, a spot
-  can still be reset, and breaks can still be set.
-- Apart from the limit, the kitchen can't be changed during service. You can abandon a night, change
-  the kitchen and run the same orders again.
 - A cook can cover any number of stoves, and one who covers none has the night off. A cook who
   doesn't know a stove preps and plates there at half speed, and is only used if nobody who knows it
   is free.
-- A pan cooks on without its cook, but fetching, prepping, plating and carrying all need one.
+- A cook's waiting spot follows the front of their first stove until it's moved, and then stays put
+  until it's reset. An arrow moves it to the next floor tile that way, if there is one, even the door,
+  one at the pass or another cook's. Spots and break settings last through retries, later nights and
+  nights off. On a night off, a spot can be reset but not moved, and breaks can still be set.
+- A stove gives off heat only while it has food on it.
+
+### Who cooks what
+- The chef plans as if nothing will go wrong, so waiting for a pan or a cook shows up as a slip.
 - Cooks see to dishes that have been started before they start more, and take the one with the most
   work left first, whatever its table.
 - Of the unstarted dishes whose time has come, the oldest table's go first, which is the one with the
-  lowest number. Within a table the longest goes first, and ties go in the ticket's order.
-- An older table holds nothing in reserve. If its dish isn't due to start, or has no free pan or no
-  free cook, a younger table's may start. A cook never drops a job for an older table's dish.
+  lowest number. Within a table the longest goes first, and ties go in the ticket's order. An older
+  table holds nothing in reserve: if its dish isn't due to start, or has no free pan or no free cook,
+  a younger table's may start, and a cook never drops a job for it.
+
+### Walking
+- A collision costs the walker a tick and annoys both cooks. They then squeeze onto one tile.
+  Sharing a tile annoys cooks for as long as it lasts, however they came to share it.
+- An idle cook sets out in time for their next job, or goes back to their spot if none is coming up.
+  At each of their turns, they follow a shortest way that steps on no tile where another idle cook
+  stands at their own spot, or the direct way if there's none. They step only onto empty tiles,
+  trying up, right, down and left in that order, and otherwise wait. They time setting out by the
+  direct distance, so a way round can make them late.
+
+### The walk-in
+- A cook who boils over finishes carrying what they hold, drops any other job, and stays in the
+  walk-in until they're completely calm. It has room for everyone, so boiling over neither waits for
+  a break nor holds one up.
+- A break is offered just after each tick's jobs are handed out, with ties in temper going in order
+  of name. That cook walks, collides and recovers like one who boiled over, and counts as cooling off,
+  but a break isn't counted as a trip.
+
+### Blame
 - When a dish gets no cook, the review blames a full stove first, unless one of its pans' dishes needs
   a cook when jobs are handed out, all of its cooks are cooling off, and the first of them by name
   boiled over. Next it blames the first cook who's cooling off: for their break, or else for what made
@@ -67,6 +85,8 @@ None.
   settle in proportion.
 - A cold plate is blamed only on ticks in which its table slipped while it went on, or sat on the
   pass. If its own holdups used up some of that lead, the latest of those ticks are the ones listed.
+
+### Advice
 - A cold plate's advice is for its main holdup, and the stove of the dish that slipped. It leaves out
   another cook if all four cover that stove, and fewer orders if the limit was never above 1 in that
   try, even between ticks. One table alone can't run a stove out of pans, or of four cooks, so
@@ -81,21 +101,3 @@ None.
   waited too long spent at least one tick waiting for room, at a limit below 10.
 - The tip before a retry is the advice that the last finished try gave for the most plates. It goes
   by that try's kitchen and limits, so it doesn't change as you rearrange.
-- The chef plans as if nothing will go wrong, so waiting for a pan or a cook shows up as a slip.
-- A collision costs the walker a tick and annoys both cooks. They then squeeze onto one tile.
-  Sharing a tile annoys cooks for as long as it lasts, however they came to share it.
-- At each of their turns, an idle cook who's going somewhere follows a shortest way that steps on no
-  tile where another idle cook stands at their own spot, or the direct way if there's none. They step
-  only onto empty tiles, trying up, right, down and left in that order, and otherwise wait. They time
-  setting out by the direct distance, so a way round can make them late.
-- A stove gives off heat only while it has food on it.
-- A cook who boils over finishes carrying what they hold, drops any other job, and stays in the
-  walk-in until they're completely calm. It has room for everyone.
-- Just after each tick's jobs are handed out, one cook begins a break if nobody is on one. They need
-  no job in hand, a temper that has reached their setting, and no dish on their stoves to start or
-  plate within 12 ticks. Dishes that have a cook don't count, nor do unstarted ones with no free pan.
-  The highest temper goes, with ties in order of name.
-- A cook on a break sets off in that tick, and walks, collides and recovers like one who boiled over.
-  They count as cooling off, and as on a break, until they're completely calm. A break isn't a trip.
-- Boiling over neither waits for a break nor holds one up.
-- Service waits while the help is open, or the terminal is too small.
